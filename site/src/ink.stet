@@ -1,0 +1,119 @@
+// The shape of a written word, and the cells that it covers at a given size and angle.
+import ./board { Run }
+import ./geometry { Bounds, Point, direction }
+import ./room { Turn, cell_size, turn_angle }
+
+// The boxes hold all of a word's ink, and follow the rise and fall of its letters so that small
+// words can tuck in between. `start` is where the pen begins the baseline. Everything is measured
+// from the middle of the ink, for a font size of 1.
+pub data Ink { boxes: List<Bounds>, bounds: Bounds, start: Point }
+
+// A picture of a word, with four bytes to a pixel, of which the last is its opacity.
+pub data Raster { pixels: List<u8>, width: Size, height: Size }
+  where pixels.size == 4 * width * height
+
+const slice_width = 4
+const faintest_ink = 16
+
+// Takes boxes in pixels, for a word that was written from `start` in a font of `font_size`.
+pub fn Ink.from_boxes(boxes: [Bounds], start: Point, font_size: F64) -> Ink {
+  require not boxes.is_empty()
+
+  var bounds = boxes[0]
+  for box in boxes { bounds = bounds.joined(box) }
+  middle = bounds.center()
+  Ink {
+    boxes: boxes.map(box => relative(box, middle, font_size)),
+    bounds: relative(bounds, middle, font_size),
+    start: (start - middle) / font_size,
+  }
+}
+
+fn relative(box: Bounds, origin: Point, unit: F64) -> Bounds {
+  Bounds {
+    left: (box.left - origin.x) / unit,
+    top: (box.top - origin.y) / unit,
+    right: (box.right - origin.x) / unit,
+    bottom: (box.bottom - origin.y) / unit,
+  }
+}
+
+// Cuts the picture into upright slices, and joins neighbors whose ink is about as tall.
+pub fn Raster.inked_boxes(self) -> List<Bounds> {
+  var boxes = List<Bounds>()
+  for left in 0..@width by slice_width {
+    slice = @ink_between(left, min(left + slice_width, @width)) else continue
+    if boxes.last() is some(last) and is_level_with(last, slice) {
+      boxes[boxes.size - 1] = last.joined(slice)
+    } else {
+      boxes.push(slice)
+    }
+  }
+
+  boxes
+}
+
+fn Raster.ink_between(self, left: Int, right: Int) -> Bounds? {
+  var top = @height, bottom = 0
+  for y in 0..@height {
+    for x in left..right {
+      if @pixels[4 * (y * @width + x) + 3] >= faintest_ink { (top, bottom) = (min(top, y), y + 1) }
+    }
+  }
+
+  if bottom == 0 { return none }
+  Bounds { left: F64(left), top: F64(top), right: F64(right), bottom: F64(bottom) }
+}
+
+fn is_level_with(a: Bounds, b: Bounds) -> Bool {
+  (a.top - b.top).abs() <= 3.0 and (a.bottom - b.bottom).abs() <= 3.0
+}
+
+// The air around a word, as a share of its size. There's more at its ends, so that two words on
+// one line don't read as one.
+const air_beside = 0.07
+const air_above = 0.012
+
+// Every cell that the word touches, measured from the cell that its middle is in the middle of.
+pub fn Ink.footprint(self, size: F64, turn: Turn) -> List<Run> {
+  heading = direction(F64(turn) * turn_angle)
+  backward = Point { x: heading.x, y: -heading.y }
+
+  // A cell touches a box only if its middle is this near, along both of the word's axes.
+  slack = (heading.x.abs() + heading.y.abs()) * cell_size / 2.0
+  boxes = @boxes.map(box => enlarged(box, size, slack))
+  whole = enlarged(@bounds, size, slack)
+  across = cells_in(whole.right * heading.x.abs() + whole.bottom * heading.y.abs())
+  down = cells_in(whole.right * heading.y.abs() + whole.bottom * heading.x.abs())
+
+  var runs = List<Run>()
+  for row in -down..=down {
+    for column in -across..=across {
+      point = (Point { x: F64(column), y: F64(row) } * cell_size).turned_to(backward)
+      if whole.contains(point) and boxes.any(box => box.contains(point)) {
+        add_cell(edit runs, column, row)
+      }
+    }
+  }
+
+  runs
+}
+
+fn enlarged(box: Bounds, size: F64, slack: F64) -> Bounds {
+  Bounds {
+    left: (box.left - air_beside) * size - slack,
+    top: (box.top - air_above) * size - slack,
+    right: (box.right + air_beside) * size + slack,
+    bottom: (box.bottom + air_above) * size + slack,
+  }
+}
+
+fn cells_in(length: F64) -> Int { (length / cell_size).ceil().to_int_clamped() }
+
+fn add_cell(edit runs: List<Run>, column: Int, row: Int) {
+  if runs.last() is some(last) and last.row == row and last.to == column {
+    runs[runs.size - 1].to += 1
+  } else {
+    runs.push(Run { row, from: column, to: column + 1 })
+  }
+}

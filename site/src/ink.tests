@@ -1,0 +1,65 @@
+import ./board { Placed }
+
+fn raster_of(lines: [Str]) -> Raster {
+  pixels = lines.flat_map(line => line.bytes.flat_map(pixel => pixel_for(pixel)))
+  Raster { pixels, width: lines[0].size, height: lines.size }
+}
+
+fn pixel_for(mark: u8) -> List<u8> {
+  [0, 0, 0, if mark == '#' { 255 } else { 0 }]
+}
+
+test "the boxes follow tall and short letters" {
+  raster = raster_of([
+    ".#...............",
+    ".#...............",
+    ".#...............",
+    ".#...............",
+    ".#...##..##......",
+    ".#...##..##.....#",
+    ".................",
+  ])
+  expect raster.inked_boxes() == [
+    Bounds { left: 0.0, top: 0.0, right: 4.0, bottom: 6.0 },
+    Bounds { left: 4.0, top: 4.0, right: 17.0, bottom: 6.0 },
+  ]
+  expect raster_of(["....", "...."]).inked_boxes().is_empty()
+}
+
+// A word like "hum", written from (10, 100) in a font of 100.
+fn hum() -> Ink {
+  boxes = [
+    Bounds { left: 10.0, top: 20.0, right: 30.0, bottom: 100.0 },
+    Bounds { left: 30.0, top: 55.0, right: 210.0, bottom: 100.0 },
+  ]
+  Ink.from_boxes(boxes, Point { x: 10.0, y: 100.0 }, 100.0)
+}
+
+test "ink is measured from its middle, in font sizes" {
+  expect hum().bounds == Bounds { left: -1.0, top: -0.4, right: 1.0, bottom: 0.4 }
+  expect hum().start == Point { x: -1.0, y: 0.4 }
+}
+
+fn is_covered(footprint: List<Run>, point: Point) -> Bool {
+  placed = Placed { word: "", size: 0.0, turn: 0, column: 0, row: 0, footprint }
+  cell = point / cell_size
+  placed.covers(cell.x.round().to_int_clamped(), cell.y.round().to_int_clamped())
+}
+
+test "the footprint leaves the space above short letters free" {
+  footprint = hum().footprint(100.0, 0)
+  expect is_covered(footprint, Point { x: -90.0, y: -30.0 })
+  expect not is_covered(footprint, Point { x: 0.0, y: -30.0 })
+}
+
+test "the footprint covers the ink at any size and turn" (size: u8, turn: Turn, x: u8, y: u8) {
+  footprint = hum().footprint(F64(size), turn)
+  for box in hum().boxes {
+    point = Point {
+      x: box.left + box.width() * F64(x) / 255.0,
+      y: box.top + box.height() * F64(y) / 255.0,
+    }
+
+    expect is_covered(footprint, (point * F64(size)).rotated(F64(turn) * turn_angle))
+  }
+}
