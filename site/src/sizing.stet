@@ -1,0 +1,35 @@
+// How large each word is written.
+import ./ink { Ink }
+
+// A word that's ready to be packed. `share` is its weight over the heaviest word's. `bias` runs
+// from 0 for a word that only the first writer uses to 1 for one that only the second does.
+pub data Piece { word: Text, share: F64, bias: F64, ink: Ink }
+
+pub const smallest_size = 10.0
+const largest_size = 300.0
+
+// The words that set the scale would cover this much of the room. The rest fill what gaps remain.
+const fullness = 0.72
+const room_per_word = 1100.0
+
+// One scale serves for the whole picture. A word is never shrunk to make it fit, since it would
+// then look rarer than it is.
+pub fn size_for(share: F64, scale: F64) -> F64 {
+  max(scale * (0.055 + 0.945 * share.pow(0.85)), smallest_size)
+}
+
+pub fn Piece.area(self, scale: F64) -> F64 {
+  size = size_for(@share, scale)
+  (@ink.bounds.width() * size + 0.14 * size + 2.0) * (0.88 * @ink.bounds.height() * size + 2.0)
+}
+
+// The scale at which the heaviest words about fill a room of this area.
+pub fn scale_to_fill(pieces: [Piece], room_area: F64) -> F64 {
+  counted = pieces[..(room_area / room_per_word).ceil().to_int_clamped(0, pieces.size)]
+  var scale = largest_size
+  while scale > smallest_size and counted.sum(piece => piece.area(scale)) > fullness * room_area {
+    scale *= 0.98
+  }
+
+  scale
+}
