@@ -9,13 +9,13 @@ pub const smallest_size = 10.0
 const largest_size = 300.0
 
 // The words that set the scale would cover this much of the room. The rest fill what gaps remain.
-const fullness = 0.72
+const fullness = 0.79
 const room_per_word = 1100.0
 
 // One scale serves for the whole picture. A word is never shrunk to make it fit, since it would
 // then look rarer than it is.
 pub fn size_for(share: F64, scale: F64) -> F64 {
-  max(scale * (0.055 + 0.945 * share.pow(0.85)), smallest_size)
+  max(scale * (0.045 + 0.955 * share.pow(0.92)), smallest_size)
 }
 
 pub fn Piece.area(self, scale: F64) -> F64 {

@@ -1,0 +1,64 @@
+// A finished arrangement, and the scenes that are painted from one.
+import ./board { Placed }
+import ./geometry { Point }
+import ./ink { Ink }
+import ./ranking { Ranked, left_out }
+import ./rates { Leaning }
+import ./room { cell_center, turn_angle }
+import ./silhouette { Silhouette }
+import ./sizing { Piece }
+
+// No container holds more words than this at a size that can be read, so the rest aren't tried.
+pub const most_words = 800
+
+// Where a word's middle is, and how it's written.
+pub data Pose { position: Point, size: F64, angle: F64, opacity: F64 = 1.0 }
+
+// A word to paint. `start` is where its baseline begins, as in its Ink.
+pub data Sprite { word: Text, spelling: Text, leaning: Leaning, start: Point, pose: Pose }
+
+// `placed` and `sprites` are the same words, the heaviest first.
+pub data Picture {
+  silhouette: Silhouette,
+  placed: List<Placed> = [],
+  sprites: List<Sprite> = [],
+  left_out: List<Ranked> = [],
+}
+
+// `inks` has the ink of each of the first words.
+pub fn pieces_for(words: [Ranked], inks: [Ink]) -> List<Piece> {
+  require inks.size <= words.size
+
+  heaviest = F64(max(words.first()?.weight else 0, 1))
+  List.filled_by(inks.size, i => Piece {
+    word: words[i].word,
+    share: F64(words[i].weight) / heaviest,
+    bias: F64(words[i].rates.second) / F64(words[i].rates.combined()),
+    ink: inks[i],
+  })
+}
+
+pub fn Picture.of(
+  silhouette: Silhouette,
+  words: [Ranked],
+  inks: [Ink],
+  placed: List<Placed>,
+) -> Picture {
+  ranks = Map.of(List.filled_by(inks.size, i => i), i => (words[i].word, i))
+  sprites = placed.map(word => sprite_for(word, words[ranks[word.word]], inks[ranks[word.word]]))
+  Picture { silhouette, placed, sprites, left_out: left_out(words, placed) }
+}
+
+fn sprite_for(placed: Placed, ranked: Ranked, ink: Ink) -> Sprite {
+  Sprite {
+    word: placed.word,
+    spelling: ranked.spelling,
+    leaning: ranked.rates.leaning(),
+    start: ink.start,
+    pose: Pose {
+      position: cell_center(placed.column, placed.row),
+      size: placed.size,
+      angle: F64(placed.turn) * turn_angle,
+    },
+  }
+}

@@ -1,0 +1,44 @@
+// The canvas that the picture is shown on.
+import browser
+import ./arranger
+import ./geometry { picture_height, picture_width }
+import ./paint { paint_picture }
+
+pub view Stage() {
+  var canvas: HTMLCanvasElement? = none
+  var pixels_wide = 1000
+
+  fn attach(element: HTMLCanvasElement) {
+    @canvas = element
+    ResizeObserver(_ => @pixels_wide = sharp_width(element)).observe(element)
+  }
+
+  task repaint {
+    restart on @canvas, @pixels_wide, arranger.picture
+
+    pen = fresh_pen(@canvas else return, @pixels_wide)
+    if arranger.picture is some(picture) { paint_picture(pen, picture) }
+  }
+
+  <canvas id="picture" role="img" aria-label="The picture" on.mount={attach(element)}></canvas>
+}
+
+// A small screen gets more pixels than it shows, so that the small words stand being zoomed in on.
+fn sharp_width(canvas: HTMLCanvasElement) -> Int {
+  (F64(canvas.client_width) * window.device_pixel_ratio).to_int_clamped(1500, 3000)
+}
+
+// Wipes the canvas, and returns a pen that works in the picture's units.
+fn fresh_pen(canvas: HTMLCanvasElement, pixels_wide: Int) -> CanvasRenderingContext2D {
+  scale = F64(pixels_wide) / picture_width
+  pixels_high = (picture_height * scale).round().to_int_clamped()
+  if canvas.width != pixels_wide {
+    canvas.width = pixels_wide
+    canvas.height = pixels_high
+  }
+
+  pen = canvas.get_context("2d") else panic("the canvas has a 2D context")
+  pen.set_transform(scale, 0, 0, scale, 0, 0)
+  pen.clear_rect(0, 0, picture_width, picture_height)
+  pen
+}
