@@ -15,7 +15,10 @@ pub type Turn = Int where -12 <= it <= 12
 // line's own width, the cell's corners and a little air.
 const clearance = line_width / 2.0 + cell_size * 1.5
 
-// Words this near to a line run along it, which is how they follow the curl of a tail.
+// A loose line, such as an eye or a whisker, needs more air than that to be seen among the words.
+const loose_line_clearance = clearance + 4.0
+
+// Words this near to an outline run along it, which is how they follow the curl of a tail.
 const reach_of_a_line = 40.0
 
 // `is_open` and `grain` have an item for each cell, row by row. The grain is the way that a word
@@ -24,7 +27,7 @@ pub data Room { is_open: List<Bool>, grain: List<Turn> }
   where is_open.size == columns * rows and grain.size == columns * rows
 
 // What's known of a cell while the strokes are being laid down.
-data Cell { is_filled: Bool = false, distance: F64 = reach_of_a_line, grain: Turn = 0 }
+data Cell { is_open: Bool = false, distance: F64 = reach_of_a_line, grain: Turn = 0 }
 
 // This follows the steps of painting the silhouette, so a line that's painted over is no obstacle.
 pub fn Room.inside(silhouette: Silhouette) -> Room {
@@ -35,13 +38,10 @@ pub fn Room.inside(silhouette: Silhouette) -> Room {
       for row in 0..rows { fill_row(edit cells, row, segments) }
     }
 
-    for (start, end) in segments { mark_line(edit cells, start, end) }
+    for (start, end) in segments { mark_line(edit cells, start, end, stroke.is_closed) }
   }
 
-  Room {
-    is_open: cells.map(cell => cell.is_filled and cell.distance >= clearance),
-    grain: cells.map(cell => cell.grain),
-  }
+  Room { is_open: cells.map(cell => cell.is_open), grain: cells.map(cell => cell.grain) }
 }
 
 pub fn Room.area(self) -> F64 {
@@ -71,7 +71,7 @@ fn fill_row(edit cells: List<Cell>, row: Int, segments: [(Point, Point)]) {
   var winding = 0, from = 0
   for (to, change) in crossings {
     if winding != 0 {
-      for column in from..to { cells[row * columns + column] = Cell { is_filled: true } }
+      for column in from..to { cells[row * columns + column] = Cell { is_open: true } }
     }
 
     winding += change
@@ -79,7 +79,7 @@ fn fill_row(edit cells: List<Cell>, row: Int, segments: [(Point, Point)]) {
   }
 }
 
-fn mark_line(edit cells: List<Cell>, start: Point, end: Point) {
+fn mark_line(edit cells: List<Cell>, start: Point, end: Point, is_outline: Bool) {
   grain = turn_along(end - start)
   left = first_cell_from(min(start.x, end.x) - reach_of_a_line, columns)
   right = first_cell_from(max(start.x, end.x) + reach_of_a_line, columns)
@@ -88,9 +88,10 @@ fn mark_line(edit cells: List<Cell>, start: Point, end: Point) {
   for row in top..bottom {
     for column in left..right {
       edit cell = cells[row * columns + column]
-      if not cell.is_filled { continue }
+      if not cell.is_open { continue }
       distance = cell_center(column, row).distance_to_segment(start, end)
-      if distance < cell.distance { (cell.distance, cell.grain) = (distance, grain) }
+      cell.is_open = distance >= if is_outline { clearance } else { loose_line_clearance }
+      if is_outline and distance < cell.distance { (cell.distance, cell.grain) = (distance, grain) }
     }
   }
 }

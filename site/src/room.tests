@@ -21,8 +21,14 @@ test "a line holds nothing, and is kept clear when it's drawn across a shape" {
   expect room_of([line, square]).is_open[index_at(200, 200)]
 }
 
-test "words lie along a nearby line, and level elsewhere" {
-  room = room_of(["M 500 100 L 800 400 L 500 700 L 200 400 Z"])
+test "a loose line has more air around it than an outline" {
+  room = room_of([square, "M 50 200 L 350 200"])
+  expect room.is_open[index_at(200, 106)]
+  expect not room.is_open[index_at(200, 206)] and room.is_open[index_at(200, 210)]
+}
+
+test "words lie along a nearby outline, and level elsewhere, even by a loose line" {
+  room = room_of(["M 500 100 L 800 400 L 500 700 L 200 400 Z", "M 520 300 L 520 500"])
   expect room.grain[index_at(640, 260)] == 6 and room.grain[index_at(360, 260)] == -6
   expect room.grain[index_at(360, 540)] == 6 and room.grain[index_at(500, 400)] == 0
 }
@@ -35,7 +41,7 @@ fn expect_agreement(silhouette: Silhouette, every_nth: Int) {
     if room.is_open[index] {
       expect is_clear_inside(silhouette, center, margin: cell_size * 0.71)
     } else {
-      expect not is_clear_inside(silhouette, center, margin: 4.0)
+      expect not is_clear_inside(silhouette, center, margin: 8.0)
     }
   }
 }
