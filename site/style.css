@@ -2,4 +2,156 @@
 
 @palette { color: #4a3f86; gray: warm }
 
-canvas { display: block; width: 1000px; aspect-ratio: 1000 / 760 }
+/* paint.stet has the same colors, for the canvas. */
+:root {
+  --paper: #f7f0e3;
+  --sheet: #fffcf5;
+  --night: #221d3a;
+  --gilt: #c29a52;
+  --edge: #e2d5bc;
+  --font-heading: "Iowan Old Style", "Palatino Linotype", Palatino, Georgia, serif;
+  --radius: 10px;
+}
+
+/* Each writer has a bright color for the dark silhouette, and a deep one for text on paper. */
+.first { --bright: #7fd4e0; --deep: #14677a }
+.shared { --bright: #fbeccb; --deep: #221d3a }
+.second { --bright: #ff9478; --deep: #ab3a1e }
+
+body { background: var(--paper) }
+
+h1, h2, h3 { color: var(--night); font-family: var(--font-heading); letter-spacing: 0 }
+
+.swatch {
+  display: inline-block;
+  flex: none;
+  width: 0.9rem;
+  height: 0.9rem;
+  border: 2px solid var(--night);
+  border-radius: 50%;
+  background: var(--bright);
+}
+
+/* The frame */
+
+.page {
+  display: grid;
+  grid-template-columns: minmax(0, 1fr) 22.5rem;
+  gap: 0.75rem 2rem;
+  max-width: 90rem;
+  margin: 0 auto;
+  padding: 1.1rem 2rem 4rem;
+  background: none;
+}
+
+.masthead {
+  display: flex;
+  grid-column: 1 / -1;
+  gap: 0.75rem;
+  align-items: center;
+  justify-content: space-between;
+
+  h1 { font-size: 1.9rem; line-height: 1.15 }
+  p { color: var(--muted-foreground) }
+}
+
+aside { display: flex; flex-direction: column; gap: 0.75rem; min-width: 0 }
+
+aside > section {
+  padding: 0.9rem 1rem;
+  border: 1px solid var(--edge);
+  border-radius: 14px;
+  background: var(--sheet);
+}
+
+/* The picture and its controls */
+
+.easel { display: grid; gap: 0.4rem; align-content: start; justify-items: center; min-width: 0 }
+
+/* The picture is as large as it can be with its controls still in the window. */
+.stage { position: relative; width: min(100%, max(30rem, (100vh - 13.5rem) * 1000 / 760)) }
+.stage canvas { display: block; width: 100%; aspect-ratio: 1000 / 760 }
+
+.legend {
+  display: flex;
+  flex-wrap: wrap;
+  gap: 0 1.4rem;
+  justify-content: center;
+  margin: 0;
+  padding: 0;
+  font: bold 1.05rem var(--font-heading);
+
+  li { display: flex; gap: 0.4rem; align-items: center; margin: 0; color: var(--deep) }
+}
+
+.emphasis {
+  display: grid;
+  grid-template-columns: auto minmax(0, 1fr) auto;
+  gap: 0 0.4rem;
+  align-items: center;
+  width: min(100%, 42rem);
+
+  button { font: italic 1.1rem var(--font-heading) }
+  p { grid-column: 1 / -1; color: var(--muted-foreground); font-size: 0.85rem; text-align: center }
+}
+
+/* The two texts */
+
+.texts {
+  display: flex;
+  flex: 1;
+  flex-direction: column;
+  gap: 0.6rem;
+
+  header { display: flex; align-items: center; justify-content: space-between }
+  h2 { font-size: 1.2rem }
+}
+
+.writer {
+  display: flex;
+  flex: 1;
+  flex-direction: column;
+  gap: 0.2rem;
+  padding: 0;
+  border: 0;
+
+  textarea {
+    flex: 1;
+    min-height: 5.5rem;
+    max-height: none;
+    font: 1rem/1.35 var(--font-heading);
+    field-sizing: fixed;
+    resize: none;
+  }
+}
+
+.byline {
+  display: flex;
+  gap: 0.35rem;
+  align-items: center;
+
+  input {
+    flex: 1;
+    min-width: 0;
+    padding-inline: 0.3rem;
+    border-color: transparent;
+    background: none;
+    box-shadow: none;
+    color: var(--deep);
+    font: bold 1.1rem var(--font-heading);
+  }
+
+  input:hover, input:placeholder-shown { border-color: var(--edge) }
+  .length { white-space: nowrap }
+}
+
+@media (max-width: 56rem) {
+  .page { grid-template-columns: minmax(0, 1fr); padding: 1rem 0.75rem 3rem }
+  .masthead { flex-wrap: wrap }
+  .masthead h1 { font-size: 1.6rem }
+  .writer textarea { min-height: 9rem }
+  .emphasis { grid-template-columns: 1fr 1fr }
+  .emphasis input { grid-column: 1 / -1; grid-row: 1 }
+  .emphasis button:first-of-type { justify-self: start }
+  .emphasis button:last-of-type { justify-self: end }
+}

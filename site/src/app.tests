@@ -1,10 +1,85 @@
-import test_tabs { css, open_tab, wait }
+import test_tabs { css }
+import ./page_steps {
+  anns_text, bos_text, description, open_ann_and_bo, open_page, paste_text, settle,
+}
 
 with test_tabs
 
-test "the page opens on a cat" {
-  tab = open_tab("/")
-  wait(1s)
+test "the page opens on a cat that's full of the sample letters" {
+  tab = open_page()
   expect tab.color_at(css("canvas"), 5.0, 5.0).a == 0
   expect tab.color_at(css("canvas"), 600.0, 300.0).a == 255
+  expect tab.texts(css(".legend li")) == ["Nell", "Both", "Tomás"]
+  expect description(tab).starts_with("The largest words: love, Biscuit, home")
+}
+
+test "the slider moves from shared words to favorites, by rates" {
+  tab = open_ann_and_bo()
+  expect tab.texts(css(".length")) == ["20 words", "5 words"]
+  expect description(tab) == "The largest words: bread, home, sea, Oven, gull"
+  tab.click("What they share")
+  settle()
+  expect description(tab) == "The largest words: home, bread, sea, Oven, gull"
+  tab.type("Emphasis", "100")
+  settle()
+  expect description(tab) == "The largest words: bread, sea, Oven, gull, moon"
+}
+
+test "little words can be let in" {
+  tab = open_page()
+  tab.click("Skip little words, like “the” and “of”")
+  settle()
+  expect description(tab).starts_with("The largest words: the, ")
+}
+
+test "the texts, the names and the slider survive a reload" {
+  tab = open_ann_and_bo()
+  tab.click("Their favorites")
+  tab.reload()
+  expect tab.value("First writer's text") == anns_text and tab.value("Emphasis") == "100"
+  expect tab.texts(css(".legend li")) == ["Ann", "Both", "Bo"]
+}
+
+test "clearing empties the picture, and the sample can be brought back" {
+  tab = open_page()
+  tab.click("Use your own")
+  settle()
+  expect tab.is_focused("First writer's text") and description(tab) == "An empty container"
+  expect tab.texts(css(".legend li")) == ["First writer", "Both", "Second writer"]
+  tab.click("Load the sample")
+  expect tab.is_visible("Sample letters")
+}
+
+test "undoing a clear keeps a text that has been begun since" {
+  tab = open_ann_and_bo()
+  tab.click("Clear both")
+  tab.type("First writer's text", "new")
+  tab.click("Undo")
+  expect tab.value("First writer's text") == "new"
+  expect tab.value("Second writer's text") == bos_text
+}
+
+test "files replace the sample, and then add up" {
+  tab = open_page()
+  tab.add_file("june.txt", "text/plain", "sea".bytes)
+  tab.add_file("july.txt", "text/plain", "gull".bytes)
+  tab.add_file("photo.jpg", "image/jpeg", [255, 216, 255])
+  tab.drop_files(css(".writer.first"), ["june.txt", "photo.jpg", "july.txt"])
+  expect tab.value("First writer's text") == "sea\n\ngull"
+  expect tab.is_visible("photo.jpg isn't a plain text file.")
+}
+
+test "the page goes on working when the browser has no room to save" {
+  tab = open_ann_and_bo()
+  tab.set_storage_full(true)
+  paste_text(tab, "Second writer's text", "cake cake")
+  tab.click("Their favorites")
+  settle()
+  expect description(tab) == "The largest words: cake, sea, home, gull, Bread"
+}
+
+test "the page fits a phone" {
+  tab = open_page()
+  tab.resize(360, 740)
+  expect not tab.overflows_horizontally(css("html"))
 }

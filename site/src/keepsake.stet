@@ -1,13 +1,23 @@
-// What the person has written and chosen, and the words that follow from it.
+// What the person has chosen, and the words that follow from it.
+import json { Json }
+import storage
 import ./little_words { little_words }
 import ./ranking { rank }
+import ./rates { Emphasis }
 import ./shapes
-import ./spelling { mentions }
-import ./vocabulary { tally }
+import ./writers
 
-const nells_letters: Str = embed "letters/nell.txt"
-const tomas_letters: Str = embed "letters/tomas.txt"
+data Choices { emphasis: Emphasis = 50, skips_little_words: Bool = true }
+Choices is Json
 
-pub live vocabulary = tally(mentions(nells_letters), mentions(tomas_letters))
-pub live words = rank(@vocabulary, 50, little_words())
+live choices = storage.slot("choices", Choices {})
+
+pub live emphasis = @choices.value.emphasis
+pub live skips_little_words = @choices.value.skips_little_words
 pub live silhouette = shapes.cat
+
+live skipped = if @skips_little_words { little_words() } else { Set<Text>() }
+pub live words = rank(writers.vocabulary, @emphasis, @skipped)
+
+pub fn set_emphasis(chosen: Emphasis) { @choices.change(it => it.emphasis = chosen) }
+pub fn skip_little_words(skips: Bool) { @choices.change(it => it.skips_little_words = skips) }

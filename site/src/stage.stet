@@ -20,7 +20,15 @@ pub view Stage() {
     if arranger.picture is some(picture) { paint_picture(pen, picture) }
   }
 
-  <canvas id="picture" role="img" aria-label="The picture" on.mount={attach(element)}></canvas>
+  <div class="stage">
+    <canvas role="img" aria-label={describe_picture()} on.mount={attach(element)}></canvas>
+  </div>
+}
+
+fn describe_picture() -> Text {
+  sprites = arranger.picture?.sprites else []
+  largest = sprites[..min(sprites.size, 5)].map(sprite => sprite.spelling)
+  if largest.is_empty() { "An empty container" } else { "The largest words: {largest.join(", ")}" }
 }
 
 // A small screen gets more pixels than it shows, so that the small words stand being zoomed in on.

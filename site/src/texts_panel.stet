@@ -1,0 +1,70 @@
+// The fields that the two texts are pasted into.
+import icons { Icon }
+import uploads
+import ./keepsake
+import ./vocabulary { Side }
+import ./writers
+
+pub view TextsPanel() {
+  <section class="texts" aria-labelledby="texts-title">
+    <header>
+      <h2 id="texts-title">
+        if writers.are_sample { "Sample letters" } else { "The two texts" }
+      </h2>
+      if writers.are_blank {
+        <button class="small" on.click={writers.load_sample()}>"Load the sample"</button>
+      } else {
+        <button class="small" on.click={writers.clear()}>
+          if writers.are_sample { "Use your own" } else { "Clear both" }
+        </button>
+      }
+    </header>
+    for side in Side.all { <WriterFields side={side}/> }
+    <label>
+      <input
+        type="checkbox"
+        checked={keepsake.skips_little_words}
+        on.change={keepsake.skip_little_words(checked)}
+      />
+      "Skip little words, like “the” and “of”"
+    </label>
+  </section>
+}
+
+view WriterFields(side: Side) {
+  live role = writers.role_of(side)
+
+  <uploads.DropZone
+    class="writer {side.name}"
+    on.files={for file in value { writers.add_file(side, file) }}
+  >
+    <div class="byline">
+      <span class="swatch"></span>
+      <input
+        aria-label="{@role}'s name"
+        placeholder={@role}
+        maxlength="40"
+        value={writers.writer(side).name}
+        on.input={writers.set_name(side, value)}
+      />
+      <small class="length">{writers.vocabulary.totals.of(side).with_noun("word", "words")}</small>
+      <uploads.FileButton
+        class="ghost icon small"
+        aria-label="{@role}'s files"
+        title="Add text files"
+        accept=".txt,.md,text/plain"
+        on.files={for file in value { writers.add_file(side, file) }}
+      >
+        <Icon name={icons.file_plus}/>
+      </uploads.FileButton>
+    </div>
+    <textarea
+      id="text-{side.name}"
+      aria-label="{@role}'s text"
+      placeholder="Paste letters, messages, vows or a diary"
+      spellcheck="false"
+      value={writers.writer(side).text}
+      on.input={writers.set_text(side, value)}
+    ></textarea>
+  </uploads.DropZone>
+}

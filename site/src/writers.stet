@@ -1,0 +1,92 @@
+// The two writers and their texts, which are kept in this browser.
+import json { Json }
+import storage
+import widgets/toasts
+import ./spelling { mentions }
+import ./vocabulary { Side, tally }
+
+pub data Writer { name: Text = "", text: Text = "" }
+pub Writer is Json
+
+const nells_letters: Str = embed "letters/nell.txt"
+const tomas_letters: Str = embed "letters/tomas.txt"
+
+fn sample(side: Side) -> Writer {
+  match side {
+    :first => Writer { name: "Nell", text: nells_letters }
+    :second => Writer { name: "Tomás", text: tomas_letters }
+  }
+}
+
+live first = storage.slot("first-writer", sample(:first))
+live second = storage.slot("second-writer", sample(:second))
+
+// Each text is a live value of its own, so that it's only split again when it changes.
+live first_text = @first.value.text
+live second_text = @second.value.text
+live first_mentions = mentions(@first_text)
+live second_mentions = mentions(@second_text)
+
+pub live vocabulary = tally(@first_mentions, @second_mentions)
+pub live are_blank = @first_text.is_blank() and @second_text.is_blank()
+pub live are_sample = Side.all.all(side => writer(side) == sample(side))
+
+pub fn writer(side: Side) -> Writer {
+  match side {
+    :first => @first.value
+    :second => @second.value
+  }
+}
+
+fn set_writer(side: Side, changed: Writer) {
+  match side {
+    :first => @first.set(changed)
+    :second => @second.set(changed)
+  }
+}
+
+pub table role_of(side: Side) -> Str {
+  :first  => "First writer"
+  :second => "Second writer"
+}
+
+pub fn name_of(side: Side) -> Text {
+  name = writer(side).name
+  if name.is_blank() { role_of(side) } else { name.trim() }
+}
+
+pub fn set_name(side: Side, name: Text) { set_writer(side, Writer { ..writer(side), name }) }
+pub fn set_text(side: Side, text: Text) { set_writer(side, Writer { ..writer(side), text }) }
+
+pub fn load_sample() {
+  for side in Side.all { set_writer(side, sample(side)) }
+}
+
+// Undo leaves alone a text that has been begun since.
+pub action clear() {
+  overlap if running
+
+  cleared = Side.all.map(side => (side, writer(side)))
+  for side in Side.all { set_writer(side, Writer {}) }
+  Window.focus("text-first")
+  if await toasts.show_with_button("Both texts were cleared.", "Undo") {
+    for (side, before) in cleared {
+      if writer(side).text.is_blank() or writer(side) == sample(side) { set_writer(side, before) }
+    }
+  }
+}
+
+// A file goes after what's there already, unless that's the sample.
+pub action add_file(side: Side, file: File) {
+  queue if running
+
+  added = await Files.read_text(file) else {
+    toasts.show("{Files.name(file)} isn't a plain text file.", kind: :error)
+    return
+  }
+
+  if writer(side) == sample(side) { set_writer(side, Writer {}) }
+  before = writer(side).text
+  is_fresh = before.is_blank() or before == sample(side).text
+  set_text(side, if is_fresh { added } else { "{before}\n\n{added}" })
+}
