@@ -66,7 +66,41 @@ aside > section {
 
 /* The picture and its controls */
 
-.easel { display: grid; gap: 0.4rem; align-content: start; justify-items: center; min-width: 0 }
+.easel {
+  display: grid;
+  grid-template-columns: auto minmax(0, 1fr);
+  gap: 0.4rem 0.75rem;
+  align-content: start;
+  justify-items: center;
+
+  > * { grid-column: 2 }
+}
+
+.easel > .shelf {
+  display: grid;
+  grid-area: 1 / 1;
+  gap: 0.4rem;
+  align-content: center;
+
+  > span { color: var(--muted-foreground); font: italic 1rem var(--font-heading); text-align: center }
+
+  button {
+    display: grid;
+    gap: 0.15rem;
+    justify-items: center;
+    padding: 0.5rem 0.5rem 0.3rem;
+    border: 1px solid transparent;
+    border-radius: 12px;
+    font-size: 0.85rem;
+  }
+
+  button:hover { border-color: var(--edge) }
+  button[aria-pressed="true"] { border-color: var(--gilt); background: var(--sheet) }
+  svg { width: 3.6rem; height: 2.75rem }
+  polygon, polyline { stroke: var(--gilt); stroke-width: 14; stroke-linejoin: round }
+  polygon { fill: var(--night) }
+  polyline { fill: none }
+}
 
 /* The picture is as large as it can be with its controls still in the window. */
 .stage { position: relative; width: min(100%, max(30rem, (100vh - 13.5rem) * 1000 / 760)) }
@@ -104,7 +138,7 @@ aside > section {
   gap: 0.6rem;
 
   header { display: flex; align-items: center; justify-content: space-between }
-  h2 { font-size: 1.2rem }
+  h2 { margin: 0; font-size: 1.2rem }
 }
 
 .writer {
@@ -149,6 +183,11 @@ aside > section {
   .page { grid-template-columns: minmax(0, 1fr); padding: 1rem 0.75rem 3rem }
   .masthead { flex-wrap: wrap }
   .masthead h1 { font-size: 1.6rem }
+  .easel { grid-template-columns: minmax(0, 1fr) }
+  .easel > * { grid-column: 1 }
+  .easel > .shelf { grid-auto-flow: column; gap: 0.15rem }
+  .easel > .shelf > span { display: none }
+  .easel > .shelf svg { width: 2.7rem; height: 2.1rem }
   .writer textarea { min-height: 9rem }
   .emphasis { grid-template-columns: 1fr 1fr }
   .emphasis input { grid-column: 1 / -1; grid-row: 1 }

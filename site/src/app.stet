@@ -1,5 +1,6 @@
 import widgets/toasts
 import ./controls { EmphasisSlider, Legend }
+import ./shelf { Shelf }
 import ./stage { Stage }
 import ./texts_panel { TextsPanel }
 
@@ -12,6 +13,7 @@ view Page() {
       </hgroup>
     </header>
     <section class="easel" aria-label="The picture">
+      <Shelf/>
       <Stage/>
       <Legend/>
       <EmphasisSlider/>

@@ -1,4 +1,4 @@
-import test_tabs { css }
+import test_tabs { BrowserTab, css, wait }
 import ./page_steps {
   anns_text, bos_text, description, open_ann_and_bo, open_page, paste_text, settle,
 }
@@ -76,6 +76,47 @@ test "the page goes on working when the browser has no room to save" {
   tab.click("Their favorites")
   settle()
   expect description(tab) == "The largest words: cake, sea, home, gull, Bread"
+}
+
+// The alpha of the canvas at a point in the picture's units.
+fn opacity_at(tab: BrowserTab, x: F64, y: F64) -> Int {
+  scale = tab.bounding_box(css("canvas")).width / 1000.0
+  tab.color_at(css("canvas"), x * scale, y * scale).a
+}
+
+// The tip of the cat's tail is outside the heart, and the heart's left lobe is outside the cat.
+fn shows_heart(tab: BrowserTab) -> Bool {
+  opacity_at(tab, 70.0, 570.0) == 0 and opacity_at(tab, 280.0, 100.0) == 255
+}
+
+test "choosing a container pours the words into it" {
+  tab = open_ann_and_bo()
+  expect not shows_heart(tab)
+  tab.click("Heart")
+  wait(2s)
+  expect tab.attribute(css("canvas"), "aria-busy") == "true" and not shows_heart(tab)
+  settle()
+  expect tab.attribute(css("canvas"), "aria-busy") == "false" and shows_heart(tab)
+  expect tab.attribute("Heart", "aria-pressed") == "true"
+}
+
+test "changes that are made during a pour all arrive" {
+  tab = open_ann_and_bo()
+  tab.click("Whale")
+  wait(1s)
+  tab.click("Teapot")
+  tab.click("What they share")
+  tab.click("Heart")
+  settle()
+  expect shows_heart(tab) and description(tab).starts_with("The largest words: home, bread")
+}
+
+test "with reduced motion, the words are in the new container at once" {
+  tab = open_ann_and_bo()
+  tab.set_reduced_motion(true)
+  tab.click("Heart")
+  wait(300ms)
+  expect shows_heart(tab)
 }
 
 test "the page fits a phone" {

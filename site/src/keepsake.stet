@@ -5,19 +5,45 @@ import ./little_words { little_words }
 import ./ranking { rank }
 import ./rates { Emphasis }
 import ./shapes
+import ./silhouette { Silhouette }
 import ./writers
 
-data Choices { emphasis: Emphasis = 50, skips_little_words: Bool = true }
+pub table Container | label: Str {
+  cat               | "Cat"
+  teapot            | "Teapot"
+  heart             | "Heart"
+  whale             | "Whale"
+}
+
+pub Container is Json
+
+data Choices {
+  container: Container = :cat,
+  emphasis: Emphasis = 50,
+  skips_little_words: Bool = true,
+}
+
 Choices is Json
 
 live choices = storage.slot("choices", Choices {})
 
 pub live emphasis = @choices.value.emphasis
 pub live skips_little_words = @choices.value.skips_little_words
-pub live silhouette = shapes.cat
+pub live container = @choices.value.container
+pub live silhouette = silhouette_of(@container)
 
 live skipped = if @skips_little_words { little_words() } else { Set<Text>() }
 pub live words = rank(writers.vocabulary, @emphasis, @skipped)
 
+pub fn silhouette_of(chosen: Container) -> Silhouette {
+  match chosen {
+    :cat => shapes.cat
+    :teapot => shapes.teapot
+    :heart => shapes.heart
+    :whale => shapes.whale
+  }
+}
+
+pub fn choose(chosen: Container) { @choices.change(it => it.container = chosen) }
 pub fn set_emphasis(chosen: Emphasis) { @choices.change(it => it.emphasis = chosen) }
 pub fn skip_little_words(skips: Bool) { @choices.change(it => it.skips_little_words = skips) }

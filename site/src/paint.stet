@@ -1,10 +1,11 @@
 // Paints containers and words on a canvas, in the picture's units.
 import browser
-import ./geometry { Point }
+import ./geometry { Point, picture_center }
 import ./lettering { font_size, take_up_font }
-import ./picture { Picture, Sprite }
+import ./picture { Sprite }
 import ./rates { Leaning }
-import ./silhouette { Silhouette, line_width }
+import ./scene { Scene, Stream, Vessel }
+import ./silhouette { line_width }
 
 // style.css has the same colors, for the legend and the writers' names.
 const night = "#221d3a"
@@ -16,19 +17,30 @@ pub table color_of(leaning: Leaning) -> Str {
   :second => "#ff9478"
 }
 
-pub fn paint_picture(pen: CanvasRenderingContext2D, picture: Picture) {
-  paint_silhouette(pen, picture.silhouette)
+pub fn paint_scene(pen: CanvasRenderingContext2D, scene: Scene) {
+  pen.line_cap = :round
+  pen.line_join = :round
+  for vessel in scene.vessels { paint_vessel(pen, vessel) }
+  if scene.stream is some(stream) { paint_stream(pen, stream) }
   take_up_font(pen)
-  for sprite in picture.sprites { paint_sprite(pen, sprite) }
+  for _, sprite in reverse scene.sprites {
+    if not sprite.is_marked { paint_sprite(pen, sprite) }
+  }
+
+  for _, sprite in reverse scene.sprites {
+    if sprite.is_marked { paint_sprite(pen, sprite) }
+  }
 }
 
-fn paint_silhouette(pen: CanvasRenderingContext2D, silhouette: Silhouette) {
+fn paint_vessel(pen: CanvasRenderingContext2D, vessel: Vessel) {
+  frame = vessel.frame
+  pen.save()
+  move_pen(pen, frame.center, frame.angle, frame.scale)
+  pen.translate(-picture_center.x, -picture_center.y)
   pen.fill_style = night
   pen.stroke_style = gilt
   pen.line_width = line_width
-  pen.line_cap = :round
-  pen.line_join = :round
-  for stroke in silhouette.strokes {
+  for stroke in vessel.silhouette.strokes {
     trace_path(pen, stroke.points)
     if stroke.is_closed {
       pen.close_path()
@@ -37,21 +49,50 @@ fn paint_silhouette(pen: CanvasRenderingContext2D, silhouette: Silhouette) {
 
     pen.stroke()
   }
+
+  pen.restore()
 }
 
-fn trace_path(pen: CanvasRenderingContext2D, points: [Point]) {
-  pen.begin_path()
-  for point in points { pen.line_to(point.x, point.y) }
+fn paint_stream(pen: CanvasRenderingContext2D, stream: Stream) {
+  pen.stroke_style = night
+  pen.line_width = stream.width
+  trace_path(pen, stream.points)
+  pen.stroke()
 }
 
 fn paint_sprite(pen: CanvasRenderingContext2D, sprite: Sprite) {
   pose = sprite.pose
   pen.save()
-  pen.translate(pose.position.x, pose.position.y)
-  pen.rotate(pose.angle)
-  pen.scale(pose.size / font_size, pose.size / font_size)
+  move_pen(pen, pose.position, pose.angle, pose.size / font_size)
+  if sprite.lift > 0.0 { paint_drop(pen, sprite) }
   pen.global_alpha = pose.opacity
   pen.fill_style = color_of(sprite.leaning)
   pen.fill_text(sprite.spelling, sprite.start.x * font_size, sprite.start.y * font_size)
   pen.restore()
+}
+
+// The words are pale, so outside a container each one travels in a drop of the dark ink.
+fn paint_drop(pen: CanvasRenderingContext2D, sprite: Sprite) {
+  (width, height) = ((sprite.extent.x + 0.6) * font_size, (sprite.extent.y + 0.36) * font_size)
+  pen.global_alpha = min(sprite.lift * 2.0, 1.0) * sprite.pose.opacity
+  pen.fill_style = night
+  pen.begin_path()
+  pen.round_rect(-width / 2.0, -height / 2.0, width, height, height / 2.0)
+  pen.fill()
+  if sprite.is_marked {
+    pen.stroke_style = gilt
+    pen.line_width = 2.5 * font_size / sprite.pose.size
+    pen.stroke()
+  }
+}
+
+fn move_pen(pen: CanvasRenderingContext2D, origin: Point, angle: F64, scale: F64) {
+  pen.translate(origin.x, origin.y)
+  pen.rotate(angle)
+  pen.scale(scale, scale)
+}
+
+fn trace_path(pen: CanvasRenderingContext2D, points: [Point]) {
+  pen.begin_path()
+  for point in points { pen.line_to(point.x, point.y) }
 }

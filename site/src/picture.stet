@@ -14,8 +14,21 @@ pub const most_words = 800
 // Where a word's middle is, and how it's written.
 pub data Pose { position: Point, size: F64, angle: F64, opacity: F64 = 1.0 }
 
-// A word to paint. `start` is where its baseline begins, as in its Ink.
-pub data Sprite { word: Text, spelling: Text, leaning: Leaning, start: Point, pose: Pose }
+// A word to paint. `start` is where its baseline begins and `extent` is its width and height, both
+// for a font size of 1. `lift` rises from 0 to 1 as it leaves its place, and a marked word is
+// ringed and painted above the rest.
+pub data Sprite {
+  word: Text,
+  spelling: Text,
+  leaning: Leaning,
+  start: Point,
+  extent: Point,
+  pose: Pose,
+  lift: F64 = 0.0,
+  is_marked: Bool = false,
+}
+
+pub fn Sprite.posed(self, pose: Pose) -> Sprite { Sprite { ..self, pose } }
 
 // `placed` and `sprites` are the same words, the heaviest first.
 pub data Picture {
@@ -55,6 +68,7 @@ fn sprite_for(placed: Placed, ranked: Ranked, ink: Ink) -> Sprite {
     spelling: ranked.spelling,
     leaning: ranked.rates.leaning(),
     start: ink.start,
+    extent: Point { x: ink.bounds.width(), y: ink.bounds.height() },
     pose: Pose {
       position: cell_center(placed.column, placed.row),
       size: placed.size,

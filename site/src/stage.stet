@@ -2,11 +2,40 @@
 import browser
 import ./arranger
 import ./geometry { picture_height, picture_width }
-import ./paint { paint_picture }
+import ./keepsake
+import ./paint { paint_scene }
+import ./picture { Picture }
+import ./player { Player }
+
+var player = Player(Picture { silhouette: keepsake.silhouette })
+
+task follow_arranger {
+  restart on arranger.picture
+
+  picture = arranger.picture else return
+  if Window.matches_media("(prefers-reduced-motion: reduce)") {
+    @player = Player(picture)
+  } else {
+    @player.show(picture)
+  }
+}
+
+task animate {
+  run while @player.is_moving()
+
+  var last_frame = await Window.next_frame()
+  loop {
+    now = await Window.next_frame()
+    @player.advance((now - last_frame) / 1000.0)
+    last_frame = now
+  }
+}
 
 pub view Stage() {
   var canvas: HTMLCanvasElement? = none
   var pixels_wide = 1000
+  live description = describe_picture()
+  live is_moving = @player.is_moving()
 
   fn attach(element: HTMLCanvasElement) {
     @canvas = element
@@ -14,14 +43,18 @@ pub view Stage() {
   }
 
   task repaint {
-    restart on @canvas, @pixels_wide, arranger.picture
+    restart on @canvas, @pixels_wide, @player
 
-    pen = fresh_pen(@canvas else return, @pixels_wide)
-    if arranger.picture is some(picture) { paint_picture(pen, picture) }
+    paint_scene(fresh_pen(@canvas else return, @pixels_wide), @player.scene())
   }
 
   <div class="stage">
-    <canvas role="img" aria-label={describe_picture()} on.mount={attach(element)}></canvas>
+    <canvas
+      role="img"
+      aria-label={@description}
+      aria-busy={@is_moving}
+      on.mount={attach(element)}
+    ></canvas>
   </div>
 }
 
