@@ -57,7 +57,7 @@ h1, h2, h3 { color: var(--night); font-family: var(--font-heading); letter-spaci
 
 aside { display: flex; flex-direction: column; gap: 0.75rem; min-width: 0 }
 
-aside > section {
+aside > section, .lists > section {
   padding: 0.9rem 1rem;
   border: 1px solid var(--edge);
   border-radius: 14px;
@@ -105,6 +105,9 @@ aside > section {
 /* The picture is as large as it can be with its controls still in the window. */
 .stage { position: relative; width: min(100%, max(30rem, (100vh - 13.5rem) * 1000 / 760)) }
 .stage canvas { display: block; width: 100%; aspect-ratio: 1000 / 760 }
+
+.key { display: flex; flex-wrap: wrap; gap: 0.2rem 2rem; align-items: baseline; justify-content: center }
+.caption { color: var(--muted-foreground); font-size: 0.85rem }
 
 .legend {
   display: flex;
@@ -177,6 +180,40 @@ aside > section {
 
   input:hover, input:placeholder-shown { border-color: var(--edge) }
   .length { white-space: nowrap }
+}
+
+/* The lists below the picture */
+
+.lists {
+  display: grid;
+  grid-column: 1 / -1;
+  grid-template-columns: minmax(0, 1fr);
+  gap: 1rem;
+  margin-top: 1.25rem;
+
+  > section { padding: 1.1rem 1.25rem }
+  h2 { margin: 0; font-size: 1.3rem }
+  h2 + p { margin: 0.15rem 0 0.8rem }
+}
+
+.chips {
+  display: flex;
+  flex-wrap: wrap;
+  gap: 0.3rem;
+  margin: 0 0 0.6rem;
+  padding: 0;
+  list-style: none;
+
+  li {
+    max-width: 100%;
+    margin: 0;
+    padding: 0.1rem 0.65rem;
+    border-radius: 0.9rem;
+    background: var(--night);
+    color: var(--bright);
+    font: bold 0.95rem/1.5 var(--font-heading);
+    overflow-wrap: anywhere;
+  }
 }
 
 @media (max-width: 56rem) {

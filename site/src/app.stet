@@ -1,8 +1,9 @@
 import widgets/toasts
-import ./controls { EmphasisSlider, Legend }
+import ./controls { Caption, EmphasisSlider, Legend }
 import ./shelf { Shelf }
 import ./stage { Stage }
 import ./texts_panel { TextsPanel }
+import ./word_lists { LeftOut, WordTable }
 
 view Page() {
   <main class="page light">
@@ -15,12 +16,16 @@ view Page() {
     <section class="easel" aria-label="The picture">
       <Shelf/>
       <Stage/>
-      <Legend/>
+      <div class="key"><Legend/><Caption/></div>
       <EmphasisSlider/>
     </section>
     <aside>
       <TextsPanel/>
     </aside>
+    <div class="lists">
+      <LeftOut/>
+      <WordTable/>
+    </div>
     <toasts.ToastList/>
   </main>
 }

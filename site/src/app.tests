@@ -1,6 +1,6 @@
 import test_tabs { BrowserTab, css, wait }
 import ./page_steps {
-  anns_text, bos_text, description, open_ann_and_bo, open_page, paste_text, settle,
+  anns_text, bos_text, description, open_ann_and_bo, open_page, open_with, paste_text, settle,
 }
 
 with test_tabs
@@ -33,11 +33,13 @@ test "little words can be let in" {
 }
 
 test "the texts, the names and the slider survive a reload" {
-  tab = open_ann_and_bo()
+  tab = open_with("", "")
+  tab.type("First writer's name", "Ada")
+  paste_text(tab, "First writer's text", anns_text)
   tab.click("Their favorites")
   tab.reload()
   expect tab.value("First writer's text") == anns_text and tab.value("Emphasis") == "100"
-  expect tab.texts(css(".legend li")) == ["Ann", "Both", "Bo"]
+  expect tab.texts(css(".legend li")) == ["Ada", "Both", "Bo"]
 }
 
 test "clearing empties the picture, and the sample can be brought back" {

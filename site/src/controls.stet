@@ -1,4 +1,5 @@
-// The slider and the legend, which go under the picture.
+// The slider, the legend and the caption, which go under the picture.
+import ./arranger
 import ./keepsake
 import ./rates { Emphasis, Leaning }
 import ./writers
@@ -43,4 +44,25 @@ pub view Legend() {
       <li class="{leaning.name}"><span class="swatch"></span>{owner_of(leaning)}</li>
     }
   </ul>
+}
+
+pub view Caption() {
+  <p class="caption" role="status">
+    if arranger.picture is some(picture) {
+      (inside, outside) = (picture.sprites.size, picture.left_out.size)
+      if outside > 0 {
+        "{inside.with_noun("word", "words")} fit, and "
+        <a href="#left-out">"{outside.with_commas()} didn't"</a>
+        "."
+      } else if inside > 1 {
+        "All {inside} words fit."
+      } else if inside == 1 {
+        "The one word fits."
+      } else if writers.vocabulary.terms.is_empty() {
+        "Paste some writing to fill it."
+      } else {
+        "Every word is being skipped."
+      }
+    }
+  </p>
 }

@@ -1,5 +1,7 @@
 // Steps that several files of page tests share.
-import test_tabs { BrowserTab, css, open_tab, wait }
+import json
+import test_tabs { BrowserTab, css, open_blank_tab, wait }
+import ./writers { Writer }
 
 // Ann's text has 20 words and Bo's has 5. So Ann has more of "home", but Bo has the same rate.
 pub const anns_text = """
@@ -10,10 +12,22 @@ pub const bos_text = "Bread, bread, bread. Home. Oven."
 
 pub fn settle() { wait(6s) }
 
-pub fn open_page() -> BrowserTab {
-  tab = open_tab("/")
+pub fn open_page() -> BrowserTab { show_page(open_blank_tab()) }
+
+// The texts go in through storage, which saves packing the sample first.
+pub fn open_with(first_text: Text, second_text: Text) -> BrowserTab {
+  tab = open_blank_tab()
+  tab.store(:local, "first-writer", json.encode(Writer { name: "Ann", text: first_text }))
+  tab.store(:local, "second-writer", json.encode(Writer { name: "Bo", text: second_text }))
+  show_page(tab)
+}
+
+pub fn open_ann_and_bo() -> BrowserTab { open_with(anns_text, bos_text) }
+
+fn show_page(tab: BrowserTab) -> BrowserTab {
   tab.resize(1280, 900)
-  tab.set_frame_rate(4)
+  tab.visit("/")
+  tab.set_frame_rate(2)
   settle()
   tab
 }
@@ -21,16 +35,6 @@ pub fn open_page() -> BrowserTab {
 pub fn paste_text(tab: BrowserTab, target: Str, text: Str) {
   tab.type(target, "")
   tab.paste(target, text)
-}
-
-pub fn open_ann_and_bo() -> BrowserTab {
-  tab = open_page()
-  tab.type("First writer's name", "Ann")
-  tab.type("Second writer's name", "Bo")
-  paste_text(tab, "First writer's text", anns_text)
-  paste_text(tab, "Second writer's text", bos_text)
-  settle()
-  tab
 }
 
 // What the picture tells a screen reader.

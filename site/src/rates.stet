@@ -46,9 +46,12 @@ pub fn Rates.leaning(self) -> Leaning {
   if @second > 2 * @first { :second } else { :shared }
 }
 
-// A rate as people read it. It's none for an empty text.
-pub fn per_thousand(count: Size, total: Size) -> F64? {
-  if total == 0 { none } else { 1000.0 * F64(count) / F64(total) }
+// A rate as people read it.
+pub fn per_thousand(count: Size, total: Size) -> F64 { 1000.0 * F64(count) / F64(max(total, 1)) }
+
+// A rare word in a long text gets more places, so that it isn't shown as 0.
+pub fn show_rate(rate: F64) -> Text {
+  rate.to_fixed(if 0.0 < rate < 0.1 { 3 } else { 1 })
 }
 
 // If a writer says everything several times over, each word is still the same writer's, and all

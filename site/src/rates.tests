@@ -26,6 +26,7 @@ test "with one text empty, the other's words are still weighed by their frequenc
 }
 
 test "a rate is shown for each thousand words" {
-  expect per_thousand(3, 400) == 7.5
-  expect per_thousand(0, 0) is none
+  expect show_rate(per_thousand(3, 400)) == "7.5"
+  expect show_rate(per_thousand(1, 50_000)) == "0.020"
+  expect show_rate(per_thousand(0, 0)) == "0.0"
 }

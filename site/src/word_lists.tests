@@ -1,0 +1,51 @@
+import test_tabs { css }
+import ./page_steps { bos_text, open_ann_and_bo, open_page, paste_text, settle }
+
+with test_tabs
+
+test "the table has each word's counts, rates and owner" {
+  tab = open_ann_and_bo()
+  expect tab.texts(css("tbody td")).chunks(6).map(cells => cells.join(" ")) == [
+    "bread 1 3 50.0 600.0 Bo",
+    "home 4 1 200.0 200.0 Both",
+    "sea 6 0 300.0 0.0 Ann",
+    "Oven 0 1 0.0 200.0 Bo",
+    "gull 3 0 150.0 0.0 Ann",
+    "moon 1 0 50.0 0.0 Ann",
+    "tide 1 0 50.0 0.0 Ann",
+  ]
+  expect tab.texts(css(".caption")) == ["All 7 words fit."]
+  expect not tab.is_visible("Words that didn't fit")
+}
+
+test "a word that's too long for the container is listed" {
+  tab = open_ann_and_bo()
+  endless = "m{"e".repeat(300)}ow"
+  paste_text(tab, "Second writer's text", "{bos_text} {endless}")
+  settle()
+  expect tab.texts(css(".caption")) == ["7 words fit, and 1 didn't."]
+  expect tab.is_visible("Words that didn't fit") and tab.texts(css("#left-out li")) == [endless]
+}
+
+test "of more words than any container holds, each is either in the picture or listed" {
+  set_time_limit(120s)
+  tab = open_page()
+  paste_text(tab, "First writer's text", List.filled_by(1000, i => "word{i}").join(" "))
+  paste_text(tab, "Second writer's text", "word7")
+  settle()
+  expect tab.count(css("#left-out li")) == 80
+  tab.click(css("#left-out button"))
+  listed = Set.of(tab.texts(css("#left-out li")))
+  expect 200 <= listed.size < 800 and not listed.has("word7")
+  expect tab.texts(css(".caption")) == ["{1000 - listed.size} words fit, and {listed.size} didn't."]
+}
+
+test "the caption says why the container is empty" {
+  tab = open_page()
+  tab.click("Use your own")
+  settle()
+  expect tab.texts(css(".caption")) == ["Paste some writing to fill it."]
+  tab.type("First writer's text", "of the")
+  settle()
+  expect tab.texts(css(".caption")) == ["Every word is being skipped."]
+}
