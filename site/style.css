@@ -104,9 +104,9 @@ aside > section, .lists > section {
 
 /* The picture is as large as it can be with its controls still in the window. */
 .stage { position: relative; width: min(100%, max(30rem, (100vh - 13.5rem) * 1000 / 760)) }
-.stage canvas { display: block; width: 100%; aspect-ratio: 1000 / 760 }
+.stage canvas { display: block; width: 100%; aspect-ratio: 1000 / 760; cursor: pointer }
 
-.key { display: flex; flex-wrap: wrap; gap: 0.2rem 2rem; align-items: baseline; justify-content: center }
+.key { display: flex; flex-wrap: wrap; gap: 0.2rem 2rem; align-items: center; justify-content: center }
 .caption { color: var(--muted-foreground); font-size: 0.85rem }
 
 .legend {
@@ -130,6 +130,60 @@ aside > section, .lists > section {
 
   button { font: italic 1.1rem var(--font-heading) }
   p { grid-column: 1 / -1; color: var(--muted-foreground); font-size: 0.85rem; text-align: center }
+}
+
+/* The closer look at a word. Its height never changes, so nothing jumps as the pointer moves. */
+
+.word-card {
+  display: grid;
+  grid-template-columns: minmax(0, 1fr);
+  gap: 0.35rem;
+  height: 14.6rem;
+  scroll-margin-top: 8rem;
+
+  header, footer { display: flex; gap: 0.5rem; align-items: center; justify-content: space-between }
+  footer { margin: -0.3rem -0.5rem -0.5rem 0; color: var(--muted-foreground) }
+  h2, b, .verdict { overflow: hidden; text-overflow: ellipsis; white-space: nowrap }
+  h2 { margin: 0; color: var(--deep); font-size: 1.8rem; line-height: 1.25 }
+}
+
+.word-card.waiting {
+  align-content: center;
+  padding: 2.5rem;
+  color: var(--muted-foreground);
+  font: italic 1.1rem var(--font-heading);
+  text-align: center;
+}
+
+.verdict {
+  flex: none;
+  max-width: 50%;
+  padding: 0.1rem 0.7rem;
+  border-radius: 1rem;
+  background: var(--night);
+  color: var(--bright);
+  font: bold 0.9rem/1.5 var(--font-heading);
+}
+
+.usage {
+  display: grid;
+  grid-template-columns: minmax(0, 1fr) auto;
+  gap: 0.15rem 0.5rem;
+  align-items: baseline;
+
+  b { color: var(--deep); font: bold 1.05rem var(--font-heading) }
+  .figures { font-size: 0.85rem; font-variant-numeric: tabular-nums }
+  .bar, p { grid-column: 1 / -1 }
+  .bar { height: 5px; border-radius: 3px; background: var(--paper) }
+  .bar div { height: 100%; border-radius: inherit; background: var(--deep); transition: width 0.2s }
+  mark { padding: 0; background: none; color: var(--deep); font-weight: bold }
+
+  p {
+    height: 2.5em;
+    overflow: hidden;
+    color: var(--muted-foreground);
+    font: italic 0.95rem/1.25 var(--font-heading);
+  }
 }
 
 /* The two texts */
@@ -160,6 +214,16 @@ aside > section, .lists > section {
     field-sizing: fixed;
     resize: none;
   }
+}
+
+.set-aside {
+  display: flex;
+  flex-wrap: wrap;
+  gap: 0.3rem;
+  align-items: center;
+
+  button { max-width: 100% }
+  s { overflow: hidden; text-overflow: ellipsis }
 }
 
 .byline {

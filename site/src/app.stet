@@ -3,6 +3,7 @@ import ./controls { Caption, EmphasisSlider, Legend }
 import ./shelf { Shelf }
 import ./stage { Stage }
 import ./texts_panel { TextsPanel }
+import ./word_card { WordCard }
 import ./word_lists { LeftOut, WordTable }
 
 view Page() {
@@ -20,6 +21,7 @@ view Page() {
       <EmphasisSlider/>
     </section>
     <aside>
+      <WordCard/>
       <TextsPanel/>
     </aside>
     <div class="lists">

@@ -8,12 +8,6 @@ pub data Run { row: Int, from: Int, to: Int }
 // A word whose middle is at a cell. Its footprint is measured from that cell.
 pub data Placed { word: Text, size: F64, turn: Turn, column: Int, row: Int, footprint: List<Run> }
 
-pub fn Placed.covers(self, column: Int, row: Int) -> Bool {
-  claim result == covers(self, column, row)
-
-  @footprint.any(run => @row + run.row == row and @column + run.from <= column < @column + run.to)
-}
-
 pub spec fn covers(placed: Placed, column: Int, row: Int) -> Bool {
   any run in placed.footprint { run_covers(placed, run, column, row) }
 }

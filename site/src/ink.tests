@@ -1,5 +1,3 @@
-import ./board { Placed }
-
 fn raster_of(lines: [Str]) -> Raster {
   pixels = lines.flat_map(line => line.bytes.flat_map(pixel => pixel_for(pixel)))
   Raster { pixels, width: lines[0].size, height: lines.size }
@@ -40,10 +38,9 @@ test "ink is measured from its middle, in font sizes" {
   expect hum().start == Point { x: -1.0, y: 0.4 }
 }
 
-fn is_covered(footprint: List<Run>, point: Point) -> Bool {
-  placed = Placed { word: "", size: 0.0, turn: 0, column: 0, row: 0, footprint }
-  cell = point / cell_size
-  placed.covers(cell.x.round().to_int_clamped(), cell.y.round().to_int_clamped())
+fn is_covered(footprint: [Run], point: Point) -> Bool {
+  (column, row) = ((point.x / cell_size).round(), (point.y / cell_size).round())
+  footprint.any(run => F64(run.row) == row and F64(run.from) <= column < F64(run.to))
 }
 
 test "the footprint leaves the space above short letters free" {

@@ -21,6 +21,7 @@ data Choices {
   container: Container = :cat,
   emphasis: Emphasis = 50,
   skips_little_words: Bool = true,
+  set_aside: List<Text> = [],
 }
 
 Choices is Json
@@ -32,7 +33,8 @@ pub live skips_little_words = @choices.value.skips_little_words
 pub live container = @choices.value.container
 pub live silhouette = silhouette_of(@container)
 
-live skipped = if @skips_little_words { little_words() } else { Set<Text>() }
+pub live words_set_aside = @choices.value.set_aside
+live skipped = Set.of(@words_set_aside + if @skips_little_words { little_words() } else { [] })
 pub live words = rank(writers.vocabulary, @emphasis, @skipped)
 
 pub fn silhouette_of(chosen: Container) -> Silhouette {
@@ -47,3 +49,11 @@ pub fn silhouette_of(chosen: Container) -> Silhouette {
 pub fn choose(chosen: Container) { @choices.change(it => it.container = chosen) }
 pub fn set_emphasis(chosen: Emphasis) { @choices.change(it => it.emphasis = chosen) }
 pub fn skip_little_words(skips: Bool) { @choices.change(it => it.skips_little_words = skips) }
+
+pub fn set_aside(word: Text) {
+  @choices.change(it => if not it.set_aside.has(word) { it.set_aside.push(copy word) })
+}
+
+pub fn put_back(word: Str) {
+  @choices.change(it => it.set_aside.retain(other => other != word))
+}

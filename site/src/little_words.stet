@@ -13,4 +13,4 @@ const listed = """
   who whom why will with won't would wouldn't you you'd you'll you're you've your yourself
   """
 
-pub fn little_words() -> Set<Text> { Set.of(listed.words().list().map(word => "{word}")) }
+pub fn little_words() -> List<Text> { listed.words().list().map(word => "{word}") }

@@ -30,13 +30,8 @@ pub data Sprite {
 
 pub fn Sprite.posed(self, pose: Pose) -> Sprite { Sprite { ..self, pose } }
 
-// `placed` and `sprites` are the same words, the heaviest first.
-pub data Picture {
-  silhouette: Silhouette,
-  placed: List<Placed> = [],
-  sprites: List<Sprite> = [],
-  left_out: List<Ranked> = [],
-}
+// The heaviest words come first.
+pub data Picture { silhouette: Silhouette, sprites: List<Sprite> = [], left_out: List<Ranked> = [] }
 
 // `inks` has the ink of each of the first words.
 pub fn pieces_for(words: [Ranked], inks: [Ink]) -> List<Piece> {
@@ -55,11 +50,11 @@ pub fn Picture.of(
   silhouette: Silhouette,
   words: [Ranked],
   inks: [Ink],
-  placed: List<Placed>,
+  placed: [Placed],
 ) -> Picture {
   ranks = Map.of(List.filled_by(inks.size, i => i), i => (words[i].word, i))
   sprites = placed.map(word => sprite_for(word, words[ranks[word.word]], inks[ranks[word.word]]))
-  Picture { silhouette, placed, sprites, left_out: left_out(words, placed) }
+  Picture { silhouette, sprites, left_out: left_out(words, placed) }
 }
 
 fn sprite_for(placed: Placed, ranked: Ranked, ink: Ink) -> Sprite {

@@ -18,6 +18,25 @@ pub fn Scene.still(picture: Picture) -> Scene {
   Scene { vessels: [Vessel { silhouette: picture.silhouette }], sprites: picture.sprites }
 }
 
+// A small word can lie within a large one's box, so the small ones get the first chance.
+pub fn Scene.word_at(self, point: Point) -> Text? {
+  @sprites.last_where(sprite => {
+    offset = (point - sprite.pose.position).rotated(-sprite.pose.angle)
+    reach = sprite.extent * (sprite.pose.size / 2.0)
+    offset.x.abs() <= reach.x + 1.0 and offset.y.abs() <= reach.y + 1.0
+  })?.word
+}
+
+// Lifts a word above the rest, large enough to read.
+pub fn Scene.single_out(edit self, word: Str) {
+  for edit sprite in @sprites {
+    if sprite.word == word {
+      (sprite.lift, sprite.is_marked) = (1.0, true)
+      sprite.pose.size = max(sprite.pose.size, 24.0)
+    }
+  }
+}
+
 pub fn Frame.locate(self, point: Point) -> Point {
   @center + ((point - picture_center) * @scale).rotated(@angle)
 }

@@ -1,11 +1,12 @@
 // The canvas that the picture is shown on.
 import browser
 import ./arranger
-import ./geometry { picture_height, picture_width }
+import ./geometry { Point, picture_height, picture_width }
 import ./keepsake
 import ./paint { paint_scene }
 import ./picture { Picture }
 import ./player { Player }
+import ./word_card
 
 var player = Player(Picture { silhouette: keepsake.silhouette })
 
@@ -43,9 +44,11 @@ pub view Stage() {
   }
 
   task repaint {
-    restart on @canvas, @pixels_wide, @player
+    restart on @canvas, @pixels_wide, @player, word_card.singled_out
 
-    paint_scene(fresh_pen(@canvas else return, @pixels_wide), @player.scene())
+    var scene = @player.scene()
+    if word_card.singled_out is some(word) { scene.single_out(word) }
+    paint_scene(fresh_pen(@canvas else return, @pixels_wide), scene)
   }
 
   <div class="stage">
@@ -54,8 +57,15 @@ pub view Stage() {
       aria-label={@description}
       aria-busy={@is_moving}
       on.mount={attach(element)}
+      on.click={word_card.choose(word_under(event))}
+      on.pointermove={if not event.touch { word_card.point_at(word_under(event)) }}
+      on.pointerleave={word_card.point_at(none)}
     ></canvas>
   </div>
+}
+
+fn word_under(event: PointerEvent) -> Text? {
+  @player.scene().word_at(Point { x: event.x, y: event.y } * (picture_width / event.width))
 }
 
 fn describe_picture() -> Text {

@@ -28,7 +28,20 @@ pub view TextsPanel() {
       />
       "Skip little words, like “the” and “of”"
     </label>
+    if not keepsake.words_set_aside.is_empty() { <SetAside/> }
   </section>
+}
+
+view SetAside() {
+  <div class="set-aside" role="group" aria-label="Words set aside" tabindex="-1">
+    <small>"Set aside:"</small>
+    for word in keepsake.words_set_aside {
+      <button class="small" aria-label="Put back {word}" on.click={keepsake.put_back(word)}>
+        <s>{word}</s>
+        <Icon name={icons.undo_2}/>
+      </button>
+    }
+  </div>
 }
 
 view WriterFields(side: Side) {

@@ -7,6 +7,7 @@ import ./keepsake
 import ./ranking { Ranked }
 import ./rates { per_thousand, show_rate }
 import ./vocabulary { Side }
+import ./word_card
 import ./writers
 
 const chips_at_first = 80
@@ -90,6 +91,9 @@ pub view WordTable() {
     <DataTable table={@table} label="Words">
       view cell(row, field) {
         match field {
+          "spelling" => <button class="link" on.click={word_card.bring_up(row.word)}>
+            {row.spelling}
+          </button>
           "first_rate" => "{show_rate(row.first_rate)}"
           "second_rate" => "{show_rate(row.second_rate)}"
           else => "{@table.cell_text(row, field)}"

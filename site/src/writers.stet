@@ -2,6 +2,7 @@
 import json { Json }
 import storage
 import widgets/toasts
+import ./excerpt { Excerpt, first_excerpt }
 import ./spelling { mentions }
 import ./vocabulary { Side, tally }
 
@@ -42,6 +43,13 @@ fn set_writer(side: Side, changed: Writer) {
   match side {
     :first => @first.set(changed)
     :second => @second.set(changed)
+  }
+}
+
+pub fn excerpt(side: Side, word: Str) -> Excerpt? {
+  match side {
+    :first => first_excerpt(@first_text, @first_mentions, word)
+    :second => first_excerpt(@second_text, @second_mentions, word)
   }
 }
 

@@ -1,0 +1,79 @@
+import test_tabs { BrowserTab, css }
+import ./page_steps { description, open_ann_and_bo, open_with, paste_text, settle }
+
+with test_tabs
+
+fn card(tab: BrowserTab) -> List<Text> {
+  tab.texts(css(".word-card :is(h2, .verdict, b, .figures, p)"))
+}
+
+fn featured(tab: BrowserTab) -> Text { card(tab)[0] }
+
+test "the card begins with the largest word, and shows any word from the table" {
+  tab = open_ann_and_bo()
+  expect card(tab) == [
+    "bread", "Bo's word",
+    "Ann", "1 time, or 50.0 per 1,000", "Bread",
+    "Bo", "3 times, or 600.0 per 1,000", "Bread, bread, bread",
+  ]
+
+  tab.click("tide")
+  expect card(tab) == [
+    "tide", "Ann's word",
+    "Ann", "1 time, or 50.0 per 1,000", "The tide and the moon and",
+    "Bo", "0 times, or 0.0 per 1,000", "Never uses it.",
+  ]
+}
+
+test "the bars compare rates, and not counts" {
+  tab = open_ann_and_bo()
+  tab.click("home")
+  settle()
+  expect tab.is_visible("Shared")
+  bars = tab.bounding_boxes(css(".bar div"))
+  expect bars[0].width == bars[1].width
+}
+
+// Moves the pointer over the cat until the card has the word, and leaves it there.
+fn find_in_picture(tab: BrowserTab, word: Str) {
+  box = tab.bounding_box(css("canvas"))
+  for row in 6..18 {
+    for column in 1..10 {
+      tab.point_at(css("canvas"), box.width * F64(column) / 10.0, box.height * F64(row) / 20.0)
+      if featured(tab) == word { return }
+    }
+  }
+
+  panic("{word} isn't in the picture")
+}
+
+test "pointing at a word shows it for the moment, and clicking keeps it" {
+  tab = open_with("sea sea gull", "sea gull")
+  find_in_picture(tab, "gull")
+  tab.hover(css("h1"))
+  expect featured(tab) == "sea"
+
+  find_in_picture(tab, "gull")
+  tab.pointer_down()
+  tab.pointer_up()
+  tab.hover(css("h1"))
+  expect featured(tab) == "gull"
+}
+
+test "a word can be set aside and put back, which changes no other word's rate" {
+  tab = open_ann_and_bo()
+  tab.click("Set aside")
+  settle()
+  expect description(tab) == "The largest words: home, sea, Oven, gull, moon"
+  expect card(tab)[3] == "4 times, or 200.0 per 1,000"
+  tab.click("Put back bread")
+  settle()
+  expect description(tab).starts_with("The largest words: bread, home")
+}
+
+test "the card moves on when its word is edited away" {
+  tab = open_ann_and_bo()
+  tab.click("gull")
+  paste_text(tab, "First writer's text", "bread")
+  expect featured(tab) == "bread"
+}
