@@ -97,6 +97,7 @@ aside > section, .lists > section {
   button:hover { border-color: var(--edge) }
   button[aria-pressed="true"] { border-color: var(--gilt); background: var(--sheet) }
   svg { width: 3.6rem; height: 2.75rem }
+  #draw svg { padding: 0.4rem; color: var(--night); stroke-width: 1.5 }
   polygon, polyline { stroke: var(--gilt); stroke-width: 14; stroke-linejoin: round }
   polygon { fill: var(--night) }
   polyline { fill: none }
@@ -105,6 +106,26 @@ aside > section, .lists > section {
 /* The picture is as large as it can be with its controls still in the window. */
 .stage { position: relative; width: min(100%, max(30rem, (100vh - 13.5rem) * 1000 / 760)) }
 .stage canvas { display: block; width: 100%; aspect-ratio: 1000 / 760; cursor: pointer }
+
+.pad canvas {
+  border-radius: 14px;
+  outline: 1px dashed var(--gilt);
+  background: radial-gradient(var(--edge) 1.2px, transparent 1.4px) center / 24px 24px var(--sheet);
+  cursor: crosshair;
+  touch-action: none;
+}
+
+.invitation {
+  position: absolute;
+  inset: 0;
+  display: grid;
+  place-items: center;
+  color: var(--muted-foreground);
+  font: italic 1.6rem var(--font-heading);
+  pointer-events: none;
+}
+
+.tools { display: flex; flex-wrap: wrap; gap: 0.5rem; justify-content: center; padding-bottom: 1rem }
 
 .key { display: flex; flex-wrap: wrap; gap: 0.2rem 2rem; align-items: center; justify-content: center }
 .caption { color: var(--muted-foreground); font-size: 0.85rem }

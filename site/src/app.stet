@@ -1,6 +1,7 @@
 import widgets/toasts
 import ./controls { Caption, EmphasisSlider, Legend }
 import ./shelf { Shelf }
+import ./sketchpad { Sketchpad }
 import ./stage { Stage }
 import ./texts_panel { TextsPanel }
 import ./word_card { WordCard }
@@ -16,9 +17,13 @@ view Page() {
     </header>
     <section class="easel" aria-label="The picture">
       <Shelf/>
-      <Stage/>
-      <div class="key"><Legend/><Caption/></div>
-      <EmphasisSlider/>
+      if sketchpad.is_open {
+        <Sketchpad/>
+      } else {
+        <Stage/>
+        <div class="key"><Legend/><Caption/></div>
+        <EmphasisSlider/>
+      }
     </section>
     <aside>
       <WordCard/>

@@ -9,6 +9,7 @@ pub Point is vector
 pub const picture_center = Point { x: picture_width / 2.0, y: picture_height / 2.0 }
 
 pub fn Point.dot(self, other: Point) -> F64 { @x * other.x + @y * other.y }
+pub fn Point.cross(self, other: Point) -> F64 { @x * other.y - @y * other.x }
 pub fn Point.length(self) -> F64 { @dot(self).sqrt() }
 
 // The point turned clockwise about the origin.

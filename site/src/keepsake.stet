@@ -6,6 +6,7 @@ import ./ranking { rank }
 import ./rates { Emphasis }
 import ./shapes
 import ./silhouette { Silhouette }
+import ./sketch { Sketch }
 import ./writers
 
 pub table Container | label: Str {
@@ -13,6 +14,7 @@ pub table Container | label: Str {
   teapot            | "Teapot"
   heart             | "Heart"
   whale             | "Whale"
+  drawn             | "Yours"
 }
 
 pub Container is Json
@@ -27,10 +29,19 @@ data Choices {
 Choices is Json
 
 live choices = storage.slot("choices", Choices {})
+live saved_drawing = storage.slot("drawing", Sketch {})
 
 pub live emphasis = @choices.value.emphasis
 pub live skips_little_words = @choices.value.skips_little_words
-pub live container = @choices.value.container
+pub live drawing = @saved_drawing.value
+pub live containers = Container.all.filter(it => it != :drawn or @drawing.can_hold_words())
+
+pub live container = if @containers.has(@choices.value.container) {
+  @choices.value.container
+} else {
+  Container.cat
+}
+
 pub live silhouette = silhouette_of(@container)
 
 pub live words_set_aside = @choices.value.set_aside
@@ -43,12 +54,18 @@ pub fn silhouette_of(chosen: Container) -> Silhouette {
     :teapot => shapes.teapot
     :heart => shapes.heart
     :whale => shapes.whale
+    :drawn => @drawing.silhouette()
   }
 }
 
 pub fn choose(chosen: Container) { @choices.change(it => it.container = chosen) }
 pub fn set_emphasis(chosen: Emphasis) { @choices.change(it => it.emphasis = chosen) }
 pub fn skip_little_words(skips: Bool) { @choices.change(it => it.skips_little_words = skips) }
+
+pub fn use_drawing(sketch: Sketch) {
+  @saved_drawing.set(sketch)
+  choose(:drawn)
+}
 
 pub fn set_aside(word: Text) {
   @choices.change(it => if not it.set_aside.has(word) { it.set_aside.push(copy word) })

@@ -1,21 +1,30 @@
 // The row of containers to choose from.
+import icons { Icon }
 import ./geometry { picture_height, picture_width }
-import ./keepsake { Container }
+import ./keepsake
 import ./silhouette { Silhouette }
+import ./sketchpad
 
 pub view Shelf() {
   <div class="shelf" role="group" aria-label="Containers">
     <span>"Pour into"</span>
-    for container in Container.all {
+    for container in keepsake.containers {
       <button
         class="plain"
-        aria-pressed={keepsake.container == container}
-        on.click={keepsake.choose(container)}
+        aria-pressed={keepsake.container == container and not sketchpad.is_open}
+        on.click={
+          keepsake.choose(container)
+          sketchpad.close()
+        }
       >
         <Thumbnail silhouette={keepsake.silhouette_of(container)}/>
         {container.label}
       </button>
     }
+    <button id="draw" class="plain" aria-pressed={sketchpad.is_open} on.click={sketchpad.open()}>
+      <Icon name={icons.pencil_line}/>
+      "Draw"
+    </button>
   </div>
 }
 

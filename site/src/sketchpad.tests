@@ -1,0 +1,106 @@
+import test_tabs { BrowserTab, css, open_blank_tab }
+import ./page_steps { open_ann_and_bo, settle }
+
+with test_tabs
+
+const square: List<(F64, F64)> = [(30.0, 30.0), (330.0, 30.0), (330.0, 330.0), (30.0, 330.0)]
+
+fn press_along(tab: BrowserTab, corners: [(F64, F64)]) {
+  for i, (x, y) in corners {
+    tab.point_at(css("canvas"), x, y)
+    if i == 0 { tab.pointer_down() }
+  }
+}
+
+fn draw(tab: BrowserTab, corners: [(F64, F64)]) {
+  press_along(tab, corners)
+  tab.pointer_up()
+}
+
+fn has_strokes(tab: BrowserTab, strokes: Str) -> Bool {
+  tab.name_of(css("canvas")) == "Drawing pad, with {strokes}"
+}
+
+// The first point is above the cat's ear, and the second is in its back.
+fn shows_square(tab: BrowserTab) -> Bool {
+  tab.color_at(css("canvas"), 50.0, 50.0).a == 255
+    and tab.color_at(css("canvas"), 550.0, 250.0).a == 0
+}
+
+test "the words pour into a drawn container, which is still there after a reload" {
+  tab = open_ann_and_bo()
+  expect not tab.is_visible("Yours") and not shows_square(tab)
+  tab.click("Draw")
+  draw(tab, square)
+  tab.click("Pour the words in")
+  settle()
+  expect shows_square(tab) and tab.is_visible("All 7 words fit.")
+  tab.reload()
+  settle()
+  expect shows_square(tab) and tab.attribute("Yours", "aria-pressed") == "true"
+}
+
+test "a click or a line can't be poured into, and the page says why" {
+  tab = open_ann_and_bo()
+  tab.click("Draw")
+  draw(tab, [(50.0, 50.0)])
+  expect has_strokes(tab, "0 strokes")
+  draw(tab, [(50.0, 50.0), (400.0, 60.0)])
+  expect tab.is_disabled("Pour the words in")
+  expect tab.is_visible("That can't hold words yet. Draw a larger loop.")
+}
+
+test "a stroke may stray off the pad, and strokes and wipes can be undone" {
+  tab = open_ann_and_bo()
+  tab.click("Draw")
+  draw(tab, square)
+  draw(tab, [(400.0, 50.0), (900.0, -40.0), (900.0, 300.0), (400.0, 300.0)])
+  tab.click("Wipe")
+  expect has_strokes(tab, "0 strokes")
+  tab.click("Undo stroke")
+  expect has_strokes(tab, "2 strokes")
+  tab.click("Undo stroke")
+  expect shows_square(tab)
+}
+
+test "leaving the pad keeps the draft, and doesn't change the container" {
+  tab = open_ann_and_bo()
+  tab.click("Draw")
+  draw(tab, square)
+  tab.click("Not now")
+  settle()
+  expect not shows_square(tab) and tab.color_at(css("canvas"), 550.0, 250.0).a == 255
+  tab.click("Draw")
+  tab.click("Heart")
+  tab.click("Draw")
+  expect has_strokes(tab, "1 stroke")
+}
+
+test "an interrupted touch leaves no stroke, and a second finger doesn't join in" {
+  tab = open_blank_tab()
+  tab.add_touch_screen()
+  tab.store(:local, "first-writer", "\{}")
+  tab.visit("/")
+  tab.resize(1280, 900)
+  tab.tap("Draw")
+  tab.finger_down(css("canvas"), 30.0, 30.0)
+  tab.finger_move(css("canvas"), 300.0, 300.0)
+  tab.cancel_touch()
+  expect has_strokes(tab, "0 strokes")
+
+  tab.finger_down(css("canvas"), 30.0, 30.0)
+  tab.finger_down(css("canvas"), 600.0, 250.0, finger: 2)
+  tab.finger_move(css("canvas"), 600.0, 300.0, finger: 2)
+  tab.finger_up(finger: 2)
+  for (x, y) in square[1..] { tab.finger_move(css("canvas"), x, y) }
+  tab.finger_up()
+  expect has_strokes(tab, "1 stroke") and shows_square(tab)
+}
+
+test "if the saved drawing can't be read, the words go back in the cat" {
+  tab = open_ann_and_bo()
+  tab.store(:local, "choices", `{"container": "drawn"}`)
+  tab.store(:local, "drawing", `{"strokes": [[{"x": -5, "y": 1e99}]]}`)
+  tab.reload()
+  expect tab.attribute("Cat", "aria-pressed") == "true"
+}
