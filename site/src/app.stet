@@ -1,5 +1,6 @@
 import widgets/toasts
 import ./controls { Caption, EmphasisSlider, Legend }
+import ./print { SaveButton }
 import ./shelf { Shelf }
 import ./sketchpad { Sketchpad }
 import ./stage { Stage }
@@ -14,6 +15,7 @@ view Page() {
         <h1>"Words Poured Into a Cat"</h1>
         <p>"Paste two people's writing, and see which words they share and which are their own."</p>
       </hgroup>
+      <SaveButton/>
     </header>
     <section class="easel" aria-label="The picture">
       <Shelf/>

@@ -15,6 +15,8 @@ pub var picture: Picture? = none
 var ruler = Ruler()
 var is_out_of_date = false
 
+pub live is_busy = catch_up.running
+
 task notice_changes {
   restart on keepsake.words, keepsake.silhouette
 

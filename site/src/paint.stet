@@ -8,7 +8,8 @@ import ./scene { Scene, Stream, Vessel }
 import ./silhouette { line_width }
 
 // style.css has the same colors, for the legend and the writers' names.
-const night = "#221d3a"
+pub const paper = "#f7f0e3"
+pub const night = "#221d3a"
 const gilt = "#c29a52"
 
 pub table color_of(leaning: Leaning) -> Str {
