@@ -18,22 +18,29 @@ pub fn Scene.still(picture: Picture) -> Scene {
   Scene { vessels: [Vessel { silhouette: picture.silhouette }], sprites: picture.sprites }
 }
 
-// A small word can lie within a large one's box, so the small ones get the first chance.
+// A small word can lie within a large one's box, so the small ones get the first chance. A point in
+// a gap goes to a word beside it.
 pub fn Scene.word_at(self, point: Point) -> Text? {
-  @sprites.last_where(sprite => {
-    offset = (point - sprite.pose.position).rotated(-sprite.pose.angle)
-    reach = sprite.extent * (sprite.pose.size / 2.0)
-    offset.x.abs() <= reach.x + 1.0 and offset.y.abs() <= reach.y + 1.0
-  })?.word
+  for slack in [0.0, 4.0, 12.0] {
+    if @sprites.last_where(sprite => is_near(sprite, point, slack)) is some(sprite) {
+      return sprite.word
+    }
+  }
+
+  none
 }
 
-// Lifts a word above the rest, large enough to read.
+fn is_near(sprite: Sprite, point: Point, slack: F64) -> Bool {
+  offset = (point - sprite.pose.position).rotated(-sprite.pose.angle)
+  reach = sprite.extent * (sprite.pose.size / 2.0)
+  offset.x.abs() <= reach.x + slack and offset.y.abs() <= reach.y + slack
+}
+
+// Dims the other words. Enlarging or ringing this one would hide its neighbors.
 pub fn Scene.single_out(edit self, word: Str) {
+  if not @sprites.any(sprite => sprite.word == word) { return }
   for edit sprite in @sprites {
-    if sprite.word == word {
-      (sprite.lift, sprite.is_marked) = (1.0, true)
-      sprite.pose.size = max(sprite.pose.size, 24.0)
-    }
+    if sprite.word != word and not sprite.is_marked { sprite.pose.opacity *= 0.4 }
   }
 }
 

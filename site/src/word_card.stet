@@ -8,7 +8,7 @@ import ./writers
 var chosen: Text? = none
 var pointed_at: Text? = none
 
-// The word to ring in the picture.
+// The word to light up in the picture.
 pub live singled_out = if @pointed_at is none { @chosen } else { @pointed_at }
 
 pub fn choose(word: Text?) { @chosen = word }

@@ -60,6 +60,14 @@ test "pointing at a word shows it for the moment, and clicking keeps it" {
   expect featured(tab) == "gull"
 }
 
+test "a click outside the container lets go of the word" {
+  tab = open_ann_and_bo()
+  tab.click("gull")
+  tab.point_at(css("canvas"), 5.0, 5.0)
+  tab.click(css("canvas"))
+  expect featured(tab) == "bread"
+}
+
 test "a word can be set aside and put back, which changes no other word's rate" {
   tab = open_ann_and_bo()
   tab.click("Set aside")
