@@ -307,7 +307,8 @@ aside > section, .lists > section {
   .masthead h1 { font-size: 1.6rem }
   .easel { grid-template-columns: minmax(0, 1fr) }
   .easel > * { grid-column: 1 }
-  .easel > .shelf { grid-auto-flow: column; gap: 0.15rem }
+  .easel > .shelf { grid-auto-columns: minmax(0, 4.5rem); grid-auto-flow: column; gap: 0 }
+  .easel > .shelf button { padding-inline: 0 }
   .easel > .shelf > span { display: none }
   .easel > .shelf svg { width: 2.7rem; height: 2.1rem }
   .writer textarea { min-height: 9rem }

@@ -14,7 +14,7 @@ pub fn Stroke.segments(self) -> List<(Point, Point)> {
   List.filled_by(count, i => (@points[i], @points[(i + 1) % @points.size]))
 }
 
-const points_per_curve = 14
+const points_per_curve = 24
 
 // Reads an SVG path that has one M, any number of Ls and Cs, and perhaps a Z, with spaces between.
 pub fn Stroke.from_path(path: Str) -> Stroke {

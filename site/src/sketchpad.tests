@@ -40,6 +40,16 @@ test "the words pour into a drawn container, which is still there after a reload
   expect shows_square(tab) and tab.attribute("Yours", "aria-pressed") == "true"
 }
 
+test "the pad and the full shelf fit a small phone" {
+  tab = open_ann_and_bo()
+  tab.click("Draw")
+  draw(tab, square)
+  tab.click("Pour the words in")
+  tab.click("Draw")
+  tab.resize(320, 640)
+  expect not tab.overflows_horizontally(css("html")) and tab.bounding_box("Cat").x >= 0.0
+}
+
 test "a click or a line can't be poured into, and the page says why" {
   tab = open_ann_and_bo()
   tab.click("Draw")
