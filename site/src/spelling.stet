@@ -13,7 +13,7 @@ fn kind_of(character: Char) -> Kind {
   match character {
     'a'..='z' | 'A'..='Z' => :letter
     '0'..='9' => :digit
-    '\'' | '’' => :apostrophe
+    '\'' | '’' | '‘' | 'ʼ' => :apostrophe
     '.' | ',' | ':' => :separator
     else => if character < '\u{80}' { :gap } else { kind_beyond_ascii(character) }
   }
@@ -65,9 +65,15 @@ fn mention_at(text: Str, start: Size, end: Size) -> Mention {
   Mention { start, end, spelling, word: word_for(spelling) }
 }
 
-// The form under which a spelling is counted. Case, the style of apostrophe, soft hyphens and the
-// way that an accent was typed make no difference to it.
+// The form under which a spelling is counted. Case, the style of apostrophe, the way that an accent
+// was typed and invisible characters, which chat apps scatter about, make no difference to it.
 pub fn word_for(spelling: Str) -> Text {
   if spelling.bytes.all(byte => byte < 128) { return spelling.lower_ascii() }
-  unicode.name_key(spelling.replace("’", "'").replace("\u{ad}", ""))
+  var visible = ""
+  for character in spelling.chars {
+    if unicode.is_default_ignorable(character) { continue }
+    visible.push_char(if kind_of(character) == :apostrophe { '\'' } else { character })
+  }
+
+  unicode.name_key(visible)
 }

@@ -25,6 +25,11 @@ test "case and the way an accent was typed don't matter, but the accent does" {
   expect words("Кот КОТ light\u{ad}house") == ["кот", "кот", "lighthouse"]
 }
 
+test "invisible marks and odd apostrophes don't make a new word" {
+  expect words("\u{200e}love\u{200e} love\u{2069} love") == ["love", "love", "love"]
+  expect words("don‘t donʼt ‘tis’") == ["don't", "don't", "tis"]
+}
+
 test "marks stay with their letters, and ideographs stand alone" {
   expect words("नमस्ते दुनिया") == ["नमस्ते", "दुनिया"]
   expect words("我爱猫cat") == ["我", "爱", "猫", "cat"]
