@@ -25,6 +25,20 @@ test "the slider moves from shared words to favorites, by rates" {
   expect description(tab) == "The largest words: bread, sea, Oven, gull, moon"
 }
 
+test "the slider says so when it has nothing to emphasize" {
+  tab = open_with("sea sea gull", "bread")
+  expect tab.is_visible("Words grow with how often they're used.")
+  tab.click("What they share")
+  expect tab.is_visible("None of these words is in both texts, so none stands out.")
+  paste_text(tab, "Second writer's text", "sea gull sea sea gull sea")
+  tab.click("Their favorites")
+  settle()
+  expect tab.is_visible(
+    "Both writers use each of these words at the same rate, so none stands out."
+  )
+  expect tab.is_visible("All 2 words fit.")
+}
+
 test "little words can be let in" {
   tab = open_page()
   tab.click("Skip little words, like “the” and “of”")
@@ -125,4 +139,18 @@ test "the page fits a phone" {
   tab = open_page()
   tab.resize(360, 740)
   expect not tab.overflows_horizontally(css("html"))
+}
+
+test "a second tab follows the first, and neither undoes the other's choice" {
+  tab = open_ann_and_bo()
+  other = open_page()
+  tab.click("Heart")
+  other.click("What they share")
+  settle()
+  expect shows_heart(other) and description(tab).starts_with("The largest words: home, bread")
+}
+
+test "nothing goes wrong under random use" {
+  set_time_limit(180s)
+  open_ann_and_bo().run_random_steps(60)
 }

@@ -12,6 +12,16 @@ table describe(emphasis: Emphasis) -> Str {
   100     => "Words grow with how much more one writer uses them."
 }
 
+// At either end of the slider, every word can weigh nothing, and they're then all one size.
+fn meaning() -> Str {
+  if keepsake.words.first()?.weight != 0 { return describe(keepsake.emphasis) }
+  if keepsake.emphasis == 0 {
+    "None of these words is in both texts, so none stands out."
+  } else {
+    "Both writers use each of these words at the same rate, so none stands out."
+  }
+}
+
 pub view EmphasisSlider() {
   <div class="emphasis">
     <button class="ghost" on.click={keepsake.set_emphasis(0)}>"What they share"</button>
@@ -26,7 +36,7 @@ pub view EmphasisSlider() {
       on.input={keepsake.set_emphasis(value)}
     />
     <button class="ghost" on.click={keepsake.set_emphasis(100)}>"Their favorites"</button>
-    <p id="emphasis-meaning">{describe(keepsake.emphasis)}</p>
+    <p id="emphasis-meaning">{meaning()}</p>
   </div>
 }
 
