@@ -34,15 +34,15 @@ task animate {
 pub view Stage() {
   live description = describe_picture()
 
-  <div class="stage">
-    <Surface
-      scene={current_scene()}
-      aria-label={@description}
-      aria-busy={@player.is_moving()}
-      on.click={word_card.choose(word_under(event))}
-      on.pointermove={if not event.touch { word_card.point_at(word_under(event)) }}
-      on.pointerleave={word_card.point_at(none)}
-    />
+  // The table of words lets a keyboard pick one.
+  <div
+    class="stage"
+    role="presentation"
+    on.click={word_card.choose(word_under(event))}
+    on.pointermove={if not event.touch { word_card.point_at(word_under(event)) }}
+    on.pointerleave={word_card.point_at(none)}
+  >
+    <Surface scene={current_scene()} aria-label={@description} aria-busy={@player.is_moving()}/>
   </div>
 }
 
