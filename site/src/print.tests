@@ -58,12 +58,14 @@ test "in the saved picture, no word touches the outline or a word of another col
   }
 }
 
-test "each writer's words are in their color, and on their side" {
+// The two words have the same letters, so their ink goes by the square of their sizes. The rates
+// are 1 and 1/4, which makes the second 0.31 of the size of the first, though it has more uses.
+test "each word is painted in its writer's color, on their side, at the size for its rate" {
   set_time_limit(120s)
-  bitmap = read_png(saved_png(open_with("sea sea sea gull", "oven oven cake")))
+  bitmap = read_png(saved_png(open_with("listen", "silent the the the ".repeat(2))))
   var columns = Map<Leaning, List<Int>>()
-  for y in 0..picture_rows by 5 {
-    for x in 0..bitmap.width by 5 {
+  for y in 0..picture_rows {
+    for x in 0..bitmap.width {
       if paint_of(bitmap.color_at(x, y)) is some(:word(leaning)) {
         columns.get_or_insert(leaning, []).push(x)
       }
@@ -73,6 +75,7 @@ test "each writer's words are in their color, and on their side" {
   expect columns.size == 2
   (first, second) = (columns[:first], columns[:second])
   expect first.sum() / first.size < second.sum() / second.size
+  expect 0.28 < (F64(second.size) / F64(first.size)).sqrt() < 0.33
 }
 
 test "a text that's pasted five times over gives the very same picture" {
@@ -81,16 +84,16 @@ test "a text that's pasted five times over gives the very same picture" {
   expect saved_png(open_with("{anns_text} ".repeat(5), bos_text)) == once
 }
 
-test "a picture that's saved during a pour, or with a word picked, is the plain settled one" {
+test "a picture that's saved before or during a pour, or with a word picked, is the plain settled one" {
   set_time_limit(120s)
   tab = open_ann_and_bo()
   tab.click("Heart")
-  wait(1s)
+  at_once = saved_png(tab)
   tab.click("gull")
   during = saved_png(tab)
   tab.reload()
   settle()
-  expect saved_png(tab) == during
+  expect saved_png(tab) == during and during == at_once
 }
 
 test "there's nothing to save until there are words" {
