@@ -301,16 +301,21 @@ aside > section, .lists > section {
   }
 }
 
-@media (max-width: 56rem) {
-  .page { grid-template-columns: minmax(0, 1fr); padding: 1rem 0.75rem 3rem }
-  .masthead { flex-wrap: wrap }
-  .masthead h1 { font-size: 1.6rem }
+/* Narrower windows */
+
+@media (max-width: 72rem) {
   .easel { grid-template-columns: minmax(0, 1fr) }
   .easel > * { grid-column: 1 }
   .easel > .shelf { grid-auto-columns: minmax(0, 4.5rem); grid-auto-flow: column; gap: 0 }
   .easel > .shelf button { padding-inline: 0 }
   .easel > .shelf > span { display: none }
   .easel > .shelf svg { width: 2.7rem; height: 2.1rem }
+}
+
+@media (max-width: 56rem) {
+  .page { grid-template-columns: minmax(0, 1fr); padding: 1rem 0.75rem 3rem }
+  .masthead { flex-wrap: wrap }
+  .masthead h1 { font-size: 1.6rem }
   .writer textarea { min-height: 9rem }
   .emphasis { grid-template-columns: 1fr 1fr }
   .emphasis input { grid-column: 1 / -1; grid-row: 1 }
