@@ -5,7 +5,7 @@ import unicode
 pub data Mention { start: Size, end: Size, spelling: Text, word: Text }
 
 // Chinese and Japanese are written without spaces, so each ideograph stands as a word.
-type Kind = letter | digit | ideograph | attached | apostrophe | separator | gap
+type Kind = letter | digit | ideograph | accent | invisible | apostrophe | separator | gap
 
 const zero_width_space: Char = '\u{200b}'
 
@@ -21,8 +21,8 @@ fn kind_of(character: Char) -> Kind {
 
 fn kind_beyond_ascii(character: Char) -> Kind {
   if character == zero_width_space { return :gap }
-  if unicode.is_default_ignorable(character) { return :attached }
-  if unicode.mark_category(character) is not none { return :attached }
+  if unicode.is_default_ignorable(character) { return :invisible }
+  if unicode.mark_category(character) is not none { return :accent }
   if not unicode.is_word_char(character) { return :gap }
   if unicode.script(character) == :han { return :ideograph }
   if unicode.is_digit(character) { :digit } else { :letter }
@@ -31,11 +31,11 @@ fn kind_beyond_ascii(character: Char) -> Kind {
 // Whether `next` belongs to a word that has got as far as `last`, given the punctuation between
 // them. That keeps "don't" and "1,000" whole.
 table continues(last: Kind, between: Kind?, next: Kind) -> Bool {
-  _                 | none              | :attached         => true
-  :letter or :digit | none              | :letter or :digit => true
-  :letter or :digit | some(:apostrophe) | :letter           => true
-  :digit            | some(:separator)  | :digit            => true
-  _                 | _                 | _                 => false
+  _                 | none              | :accent or :invisible => true
+  :letter or :digit | none              | :letter or :digit     => true
+  :letter or :digit | some(:apostrophe) | :letter               => true
+  :digit            | some(:separator)  | :digit                => true
+  _                 | _                 | _                     => false
 }
 
 // Every use of a word in `text`, in order.
@@ -49,12 +49,15 @@ pub fn mentions(text: Str) -> List<Mention> {
     } else if kind is :letter | :digit | :ideograph {
       spans.push((at, end))
     } else {
-      between = if between is none { kind } else { :gap }
+      if kind != :invisible {
+        between = if between is none { kind } else { :gap }
+      }
+
       continue
     }
 
     between = none
-    if kind != :attached { last = kind }
+    if kind is not (:accent | :invisible) { last = kind }
   }
 
   spans.map(((start, end)) => mention_at(text, start, end))

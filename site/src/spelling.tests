@@ -28,6 +28,7 @@ test "case and the way an accent was typed don't matter, but the accent does" {
 test "invisible marks and odd apostrophes don't make a new word" {
   expect words("\u{200e}love\u{200e} love\u{2069} love") == ["love", "love", "love"]
   expect words("don‘t donʼt ‘tis’") == ["don't", "don't", "tis"]
+  expect words("don'\u{200e}t l’\u{2060}amour 1,\u{200e}000") == ["don't", "l'amour", "1,000"]
 }
 
 test "marks stay with their letters, and ideographs stand alone" {
@@ -65,4 +66,103 @@ test "in any text, each mention is where it says, and none overlap" (text: Text)
     expect text.slice(mention.start, mention.end) == mention.spelling
     done = mention.end
   }
+}
+
+// What a character does to the words around it.
+type Role = letter | digit | ideograph | accent | invisible | apostrophe | in_numbers | gap
+
+// This goes by Unicode's categories, which the splitting doesn't use.
+fn role_of(character: Char) -> Role {
+  if character is '\'' | '’' | '‘' | 'ʼ' { return :apostrophe }
+  if character is '.' | ',' | ':' { return :in_numbers }
+  if character == '\u{200b}' { return :gap }
+  if unicode.is_default_ignorable(character) { return :invisible }
+  match unicode.category(character).label {
+    "Lu" | "Ll" | "Lt" | "Lm" | "Lo" | "Nl" if unicode.script(character) == :han => :ideograph
+    "Lu" | "Ll" | "Lt" | "Lm" | "Lo" | "Nl" => :letter
+    "Nd" => :digit
+    "Mn" | "Mc" | "Me" => :accent
+    else => :gap
+  }
+}
+
+// How many words there are with such a character alone, between two letters and between two digits.
+table words_around(role: Role) -> (Int, Int, Int) {
+  :letter or :digit     => (1, 1, 1)
+  :ideograph            => (1, 3, 3)
+  :accent or :invisible => (0, 1, 1)
+  :apostrophe           => (0, 1, 2)
+  :in_numbers           => (0, 2, 1)
+  :gap                  => (0, 2, 2)
+}
+
+test "every character in Unicode joins or parts words as its category says" {
+  set_time_limit(120s)
+  for code in 0..=0x10ffff {
+    character = Char.of(u32(code)) else continue
+    (alone, in_letters, in_digits) = ("{character}", "a{character}b", "1{character}2")
+    counts: (Int, Int, Int) =
+      (mentions(alone).size, mentions(in_letters).size, mentions(in_digits).size)
+    expect (code, counts) == (code, words_around(role_of(character)))
+  }
+}
+
+// The plain model drops what's invisible, and then takes one word at a time, looking ahead.
+fn plain_words(text: Str) -> List<Text> {
+  var visible = List<Char>(), found = List<Text>(), start = 0
+  for character in text.chars {
+    if role_of(character) != :invisible { visible.push(character) }
+  }
+
+  while start < visible.size {
+    size = size_of_first_word(visible[start..].map(character => role_of(character)))
+    if size > 0 { found.push(plain_form(visible[start..start + size])) }
+    start += max(size, 1)
+  }
+
+  found
+}
+
+fn size_of_first_word(roles: [Role]) -> Int {
+  if roles[0] is not (:letter | :digit | :ideograph) { return 0 }
+  var size = 1, last = roles[0]
+  loop {
+    size += match roles[size..] {
+      [:accent, ..] => 1
+      _ if last == :ideograph => return size
+      [:letter | :digit, ..] => 1
+      [:apostrophe, :letter, ..] => 2
+      [:in_numbers, :digit, ..] if last == :digit => 2
+      else => return size
+    }
+
+    if roles[size - 1] != :accent { last = roles[size - 1] }
+  }
+}
+
+fn plain_form(characters: [Char]) -> Text {
+  straight = characters.map(it => if role_of(it) == :apostrophe { "'" } else { "{it}" })
+  unicode.nfc(unicode.lower(straight.join("")))
+}
+
+// One character of each role, and a second where case or style could matter.
+const alphabet: List<Text> = ["e", "É", "7", "猫", "\u{301}", "\u{200e}", "'", "’", ",", "/"]
+
+test "every text of up to five characters is split as the plain model splits it" {
+  set_time_limit(120s)
+  var texts: List<Text> = [""]
+  for _ in 0..5 {
+    texts = texts.flat_map(text => alphabet.map(next => "{text}{next}"))
+    for text in texts { expect (text, words(text)) == (text, plain_words(text)) }
+  }
+}
+
+test "a longer text is split as the plain model splits it" (picks: List<u8>) {
+  text = picks.map(pick => alphabet[Int(pick) % alphabet.size]).join("")
+  expect words(text) == plain_words(text)
+}
+
+test "a word or a text of any length is kept whole" {
+  expect words("{"Long".repeat(5000)} end") == ["long".repeat(5000), "end"]
+  expect words("{"one two ".repeat(100_000)}three").size == 200_001
 }
