@@ -5,12 +5,20 @@ import ./vocabulary { Counts, Term, Vocabulary }
 
 pub data Ranked { key word: Text, spelling: Text, counts: Counts, rates: Rates, weight: Int }
 
-// Whether `ranked` has the vocabulary's counts for its word, and the weight that they give.
+// Whether `ranked` has the vocabulary's spelling and counts for its word, and the weight that they
+// give.
 spec fn is_true_to(ranked: Ranked, vocabulary: Vocabulary, emphasis: Emphasis) -> Bool {
   vocabulary.terms.get(ranked.word) is some(term)
+    and ranked.spelling == term.spelling
     and ranked.counts == term.counts
     and ranked.rates == Rates.of(term.counts, vocabulary.totals)
     and ranked.weight == ranked.rates.weight(emphasis)
+}
+
+pub spec fn has_no_repeats(words: [Ranked]) -> Bool {
+  every later in 0..words.size {
+    every earlier in 0..later { words[earlier].word != words[later].word }
+  }
 }
 
 // Every word that isn't skipped, the heaviest first. Ties go by rate and then by spelling, so that
@@ -24,6 +32,7 @@ pub fn rank(vocabulary: Vocabulary, emphasis: Emphasis, skipped: Set<Text>) -> L
     skipped.has(word) or any ranked in result { ranked.word == word }
   }
 
+  claim has_no_repeats(result)
   claim every i in 1..result.size { result[i - 1].weight >= result[i].weight }
 
   var words = List<Ranked>()

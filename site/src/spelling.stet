@@ -2,7 +2,13 @@
 import unicode
 
 // One use of a word. `start` and `end` are byte offsets in the text that it came from.
-pub data Mention { start: Size, end: Size, spelling: Text, word: Text }
+pub type Mention {
+  pub readonly start: Size,
+  pub readonly end: Size,
+  pub readonly spelling: Text,
+  pub readonly word: Text,
+}
+  claim @word == word_for(@spelling)
 
 // Chinese and Japanese are written without spaces, so each ideograph stands as a word.
 type Kind = letter | digit | ideograph | accent | invisible | apostrophe | separator | gap
@@ -38,12 +44,71 @@ table continues(last: Kind, between: Kind?, next: Kind) -> Bool {
   _                 | _                 | _                     => false
 }
 
+spec fn is_letter_or_digit(byte: u8) -> Bool { byte is 'a'..='z' | 'A'..='Z' | '0'..='9' }
+
+// Any space, sign or punctuation in ASCII, but for those in "don't", "3.5", "1,000" and "6:30".
+spec fn parts_words(byte: u8) -> Bool {
+  byte < 128 and not is_letter_or_digit(byte) and byte is not ('\'' | '.' | ',' | ':')
+}
+
+spec fn is_mid_word(text: Str, at: Int) -> Bool {
+  0 < at < text.size and is_letter_or_digit(text[at - 1]) and is_letter_or_digit(text[at])
+}
+
 // Every use of a word in `text`, in order.
 pub fn mentions(text: Str) -> List<Mention> {
-  var spans = List<(Size, Size)>(), last = Kind.gap, between: Kind? = none
-  for (at, character) in unicode.char_indices(text) {
-    kind = kind_of(character)
-    end = at + character.utf8_size()
+  claim every mention in result { text.slice(mention.start, mention.end) == mention.spelling }
+
+  // No part of the text is counted twice.
+  claim every mention in result { mention.start < mention.end }
+  claim every i in 1..result.size { result[i - 1].end <= result[i].start }
+
+  // As far as ASCII goes, no letter or digit is missed, no two words are run together, and none is
+  // cut short.
+  claim every at in 0..text.size {
+    if is_letter_or_digit(text[at]) {
+      any mention in result { mention.start <= at < mention.end }
+    }
+  }
+
+  claim every mention in result {
+    every at in mention.start..mention.end { not parts_words(text[at]) }
+  }
+
+  claim every mention in result { not is_mid_word(text, mention.end) }
+
+  var spans = List<(Size, Size)>(), last = Kind.gap, between: Kind? = none, end: Size = 0
+  for character in text.chars {
+    invariant end <= text.size and _rest.bytes == text.bytes[end..]
+    invariant every span in spans { span.0 < span.1 <= end }
+    invariant every i in 1..spans.size { spans[i - 1].1 <= spans[i].0 }
+    invariant every i in 0..end {
+      if is_letter_or_digit(text[i]) {
+        any span in spans { span.0 <= i < span.1 }
+      }
+    }
+
+    invariant every span in spans {
+      every i in span.0..span.1 { not parts_words(text[i]) }
+    }
+
+    invariant if last != :gap { spans.size > 0 }
+    invariant if last != :gap and between != some(:gap) {
+      every i in spans[spans.size - 1].1..end { not parts_words(text[i]) }
+    }
+
+    invariant every span in spans { span.1 == end or not is_mid_word(text, span.1) }
+    invariant if end > 0 and is_letter_or_digit(text[end - 1]) {
+      last is :letter | :digit and between is none
+    }
+
+    (at, kind) = (end, kind_of(character))
+    end += character.utf8_size()
+    prove if character < '\u{80}' { end == at + 1 and Int(text[at]) == Int(character) }
+    prove if character >= '\u{80}' {
+      every i in at..end { text[i] >= 128 }
+    }
+
     if last != :gap and continues(last, between, kind) {
       spans[spans.size - 1].1 = end
     } else if kind is :letter | :digit | :ideograph {
@@ -60,7 +125,7 @@ pub fn mentions(text: Str) -> List<Mention> {
     if kind is not (:accent | :invisible) { last = kind }
   }
 
-  spans.map(((start, end)) => mention_at(text, start, end))
+  spans.map(((from, to)) => mention_at(text, from, to))
 }
 
 fn mention_at(text: Str, start: Size, end: Size) -> Mention {

@@ -1,6 +1,6 @@
 // Counts how often each of two writers uses each word.
 import unicode
-import ./spelling { Mention }
+import ./spelling { Mention, word_for }
 
 pub type Side = first | second
 
@@ -37,9 +37,27 @@ spec fn is_exact(terms: Map<Text, Term>, first: [Mention], second: [Mention]) ->
   }
 }
 
+spec fn is_written(mentions: [Mention], word: Text, spelling: Text) -> Bool {
+  any mention in mentions { mention.word == word and mention.spelling == spelling }
+}
+
+spec fn are_spelled_as_written(
+  terms: Map<Text, Term>,
+  first: [Mention],
+  second: [Mention],
+) -> Bool {
+  every word, term in terms {
+    is_written(first, word, term.spelling) or is_written(second, word, term.spelling)
+  }
+}
+
 pub fn tally(first: [Mention], second: [Mention]) -> Vocabulary {
   claim result.totals.first == first.size and result.totals.second == second.size
   claim is_exact(result.terms, first, second)
+
+  // A word is shown in a spelling of that very word, and one that a writer really used.
+  claim every word, term in result.terms { word_for(term.spelling) == word }
+  claim are_spelled_as_written(result.terms, first, second)
 
   var terms = Map<Text, Term>()
   for at, mention in first {
