@@ -3,7 +3,7 @@
 import ./room { Room, Turn, columns, rows }
 
 // Some cells side by side, from the column `from` up to but not including `to`.
-pub data Run { row: Int, from: Int, to: Int }
+pub data Run { row: Int, from: Int, to: Int } where from < to
 
 // A word whose middle is at a cell. Its footprint is measured from that cell.
 pub data Placed { word: Text, size: F64, turn: Turn, column: Int, row: Int, footprint: List<Run> }
@@ -31,6 +31,10 @@ pub spec fn are_apart(a: Placed, b: Placed) -> Bool {
   every column: Int, row: Int { not (covers(a, column, row) and covers(b, column, row)) }
 }
 
+pub spec fn takes_room(placed: Placed) -> Bool {
+  any run in placed.footprint { run.from < run.to }
+}
+
 pub type Board {
   pub readonly is_open: List<Bool>,
   pub readonly is_free: List<Bool>,
@@ -41,6 +45,8 @@ pub type Board {
   claim every later in 0..@words.size {
     every earlier in 0..later { are_apart(@words[earlier], @words[later]) }
   }
+  // Every word takes up room, since one with no cells would keep those rules anywhere.
+  claim every word in @words { takes_room(word) }
   // A free cell is open, and has no word on it.
   claim @is_free.size == columns * rows
   claim every column: Int, row: Int {
@@ -56,11 +62,13 @@ pub fn Board.new(room: Room) -> Board {
   Board { is_open: room.is_open, is_free: room.is_open, words: [] }
 }
 
-// Whether every cell of the footprint would be free, with its middle at this cell.
+// Whether the footprint has cells, and all would be free with its middle at this cell.
 pub fn Board.has_room(self, footprint: [Run], column: Int, row: Int) -> Bool {
-  claim result == every run in footprint {
+  spec is_clear = every run in footprint {
     every x in column + run.from..column + run.to { is_marked(@is_free, x, row + run.row) }
   }
+
+  claim result == (is_clear and footprint.size > 0)
 
   for run in footprint {
     y = row + run.row
@@ -69,7 +77,7 @@ pub fn Board.has_room(self, footprint: [Run], column: Int, row: Int) -> Bool {
     }
   }
 
-  true
+  not footprint.is_empty()
 }
 
 // Returns false, and changes nothing, if the word doesn't fit there.

@@ -27,3 +27,9 @@ test "a word may tuck into another's hollow, but can't share a cell with it" {
   expect board.place(hook_at(61, 59))
   expect board.words.size == 2
 }
+
+test "a word with no cells is refused, since nothing could keep others off it" {
+  var board = square_board()
+  expect not board.place(Placed { ..hook_at(60, 60), footprint: [] })
+  expect board.words.is_empty()
+}

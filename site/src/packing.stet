@@ -1,9 +1,9 @@
 // Packs words into a room, the heaviest first. The same words and room always pack the same way.
 import random
-import ./board { Board, Placed, are_apart, is_inside }
+import ./board { Board, Placed, are_apart, is_inside, takes_room }
 import ./room { Room, columns }
 import ./sizing { Piece, scale_to_fill, size_for, smallest_size }
-import ./spots { Posture, Spot, homes_for, nearest_fit, spots_in }
+import ./spots { Posture, Spot, homes_for, is_laid_as, nearest_fit, spots_in }
 
 // The scale comes down until this many of the heaviest words fit, or can't come down any further.
 const leading_words = 40
@@ -14,10 +14,30 @@ const headline_size = 30.0
 // In font sizes. It's about twenty letters.
 const ordinary_width = 10.0
 
+// Whether the word is one of the pieces, at the size for its weight, and has the cells that its own
+// ink covers at that size and turn.
+spec fn is_laid_from(placed: Placed, pieces: [Piece], scale: F64) -> Bool {
+  any piece in pieces { is_laid_as(placed, piece, size_for(piece.share, scale)) }
+}
+
+pub spec fn times_packed(placed: [Placed], word: Text) -> Int {
+  placed.count(settled => settled.word == word)
+}
+
+pub spec fn times_asked(pieces: [Piece], word: Text) -> Int {
+  pieces.count(piece => piece.word == word)
+}
+
 pub fn pack(room: Room, pieces: [Piece]) -> List<Placed> {
-  claim every word in result { is_inside(word, room.is_open) }
+  claim every word in result { takes_room(word) and is_inside(word, room.is_open) }
   claim every later in 0..result.size {
     every earlier in 0..later { are_apart(result[earlier], result[later]) }
+  }
+
+  // No word is made up or packed twice, and one scale serves for them all.
+  claim every word: Text { times_packed(result, word) <= times_asked(pieces, word) }
+  claim any one_scale: F64 {
+    every word in result { is_laid_from(word, pieces, one_scale) }
   }
 
   spots = spots_in(room)
@@ -33,6 +53,13 @@ pub fn pack(room: Room, pieces: [Piece]) -> List<Placed> {
 // Gives up, and returns none, if a leading word would do better at a smaller scale.
 fn pack_at(scale: F64, room: Room, spots: [Spot], pieces: [Piece]) -> Board? {
   claim if result is some(board) { board.is_open == room.is_open }
+  claim if result is some(board) {
+    every word in board.words { is_laid_from(word, pieces, scale) }
+  }
+
+  claim if result is some(board) {
+    every word: Text { times_packed(board.words, word) <= times_asked(pieces, word) }
+  }
 
   homes = homes_for(pieces, scale, spots)
   var board = Board(room), free_spots = shuffled(spots)
@@ -50,6 +77,8 @@ fn pack_at(scale: F64, room: Room, spots: [Spot], pieces: [Piece]) -> Board? {
 }
 
 fn find_place(board: Board, spots: [Spot], home: Spot, piece: Piece, size: F64) -> Placed? {
+  claim if result is some(placed) { is_laid_as(placed, piece, size) }
+
   postures: List<Posture> = if size > headline_size {
     [:level, :along_grain]
   } else {

@@ -62,6 +62,12 @@ fn scatter(word: Str, purpose: Int) -> F64 {
   generator.float()
 }
 
+pub spec fn is_laid_as(placed: Placed, piece: Piece, size: F64) -> Bool {
+  placed.word == piece.word
+    and identical(placed.size, size)
+    and placed.footprint == piece.ink.footprint(size, placed.turn)
+}
+
 // The place nearest to `home` where the piece fits, if there's one among `spots`.
 pub fn nearest_fit(
   board: Board,
@@ -71,9 +77,13 @@ pub fn nearest_fit(
   size: F64,
   posture: Posture,
 ) -> Placed? {
+  claim if result is some(placed) { is_laid_as(placed, piece, size) }
+
   var probes = Map<Turn, List<Int>>(), footprints = Map<Turn, List<Run>>()
   var best: (Spot, Turn)? = none, best_distance = columns * columns + rows * rows
   for spot in spots {
+    invariant every known, cells in footprints { cells == piece.ink.footprint(size, known) }
+
     (across, down) = (spot.column - home.column, spot.row - home.row)
     distance = across * across + down * down
     if distance >= best_distance { continue }
