@@ -37,6 +37,12 @@ action catch_up() {
 }
 
 fn arrange(words: List<Ranked>, silhouette: Silhouette) -> Picture {
+  // accounting.stet proves this of the steps below, but a proof can't follow them into the worker.
+  tested claim is_permutation(
+    result.sprites.map(sprite => sprite.word) + result.left_out.map(ranked => ranked.word),
+    words.map(ranked => ranked.word),
+  )
+
   var inks = List<Ink>()
   for ranked in words[..min(words.size, most_words)] { inks.push(@ruler.ink_of(ranked.spelling)) }
   pieces = pieces_for(words, inks)

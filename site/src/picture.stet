@@ -36,6 +36,10 @@ pub data Picture { silhouette: Silhouette, sprites: List<Sprite> = [], left_out:
 // `inks` has the ink of each of the first words.
 pub fn pieces_for(words: [Ranked], inks: [Ink]) -> List<Piece> {
   require inks.size <= words.size
+  claim result.size == inks.size
+  claim every i, piece in result {
+    piece.word == words[i].word and identical(piece.ink, inks[i])
+  }
 
   heaviest = F64(max(words.first()?.weight else 0, 1))
   List.filled_by(inks.size, i => Piece {
@@ -46,13 +50,40 @@ pub fn pieces_for(words: [Ranked], inks: [Ink]) -> List<Piece> {
   })
 }
 
+// Whether the sprite is in full view, just where the word was packed.
+spec fn is_posed_as(sprite: Sprite, placed: Placed) -> Bool {
+  sprite.word == placed.word
+    and identical(sprite.pose.position, cell_center(placed.column, placed.row))
+    and identical(sprite.pose.size, placed.size)
+    and identical(sprite.pose.angle, F64(placed.turn) * turn_angle)
+    and sprite.pose.opacity == 1.0
+}
+
+// Whether the sprite has the word's spelling and color, and begins where its ink was measured from.
+spec fn is_written_as(sprite: Sprite, ranked: Ranked, ink: Ink) -> Bool {
+  sprite.word == ranked.word
+    and sprite.spelling == ranked.spelling
+    and sprite.leaning == ranked.rates.leaning()
+    and identical(sprite.start, ink.start)
+}
+
 pub fn Picture.of(
   silhouette: Silhouette,
   words: [Ranked],
   inks: [Ink],
   placed: [Placed],
 ) -> Picture {
+  require inks.size <= words.size
+  claim identical(result.silhouette, silhouette) and result.sprites.size == placed.size
+  claim every i, sprite in result.sprites { is_posed_as(sprite, placed[i]) }
+  claim every sprite in result.sprites {
+    any i, ink in inks { is_written_as(sprite, words[i], ink) }
+  }
+
+  claim result.left_out == left_out(words, placed)
+
   ranks = Map.of(List.filled_by(inks.size, i => i), i => (words[i].word, i))
+  prove every word, i in ranks { 0 <= i < inks.size and words[i].word == word }
   sprites = placed.map(word => sprite_for(word, words[ranks[word.word]], inks[ranks[word.word]]))
   Picture { silhouette, sprites, left_out: left_out(words, placed) }
 }

@@ -1,0 +1,61 @@
+// Follows each word from the vocabulary to the finished picture, by the steps that the page takes.
+import ./board { Placed }
+import ./ink { Ink }
+import ./packing { pack, times_asked, times_packed }
+import ./picture { Picture, Sprite, pieces_for }
+import ./ranking { Ranked, left_out, rank }
+import ./rates { Emphasis }
+import ./room { Room }
+import ./silhouette { Silhouette }
+import ./vocabulary { Vocabulary }
+
+spec fn times_among(words: [Ranked], word: Text) -> Int {
+  words.count(ranked => ranked.word == word)
+}
+
+// A word of the texts that isn't skipped is in the picture or in the list, and never in both or in
+// either twice. Nothing else is in either. That holds however many words had their ink measured.
+pub proof fn every_word_is_shown_once(
+  vocabulary: Vocabulary,
+  emphasis: Emphasis,
+  skipped: Set<Text>,
+  silhouette: Silhouette,
+  room: Room,
+  inks: [Ink],
+  word: Text,
+) {
+  claim if rank(vocabulary, emphasis, skipped) returns words
+      and inks.size <= words.size
+      and pieces_for(words, inks) returns pieces
+      and pack(room, pieces) returns placed
+      and Picture.of(silhouette, words, inks, placed) returns picture {
+    picture.sprites.count(sprite => sprite.word == word) + times_among(picture.left_out, word)
+      == if vocabulary.terms.has(word) and not skipped.has(word) { 1 } else { 0 }
+  }
+
+  if rank(vocabulary, emphasis, skipped) returns words
+      and inks.size <= words.size
+      and pieces_for(words, inks) returns pieces
+      and pack(room, pieces) returns placed
+      and Picture.of(silhouette, words, inks, placed) returns picture {
+    prove times_among(words, word) <= 1
+    prove (times_among(words, word) == 1) == (vocabulary.terms.has(word) and not skipped.has(word))
+    prove times_asked(pieces, word) <= times_among(words, word)
+    sprites_count_as_packed(picture.sprites, placed, word)
+    left_out_unless_packed(words, placed, word)
+  }
+}
+
+proof fn sprites_count_as_packed(sprites: [Sprite], placed: [Placed], word: Text) {
+  require sprites.size == placed.size, every i, sprite in sprites { sprite.word == placed[i].word }
+  claim sprites.count(sprite => sprite.word == word) == times_packed(placed, word)
+
+  if sprites.size > 0 { sprites_count_as_packed(sprites[1..], placed[1..], word) }
+}
+
+proof fn left_out_unless_packed(words: [Ranked], placed: [Placed], word: Text) {
+  claim times_among(left_out(words, placed), word)
+    == if times_packed(placed, word) == 0 { times_among(words, word) } else { 0 }
+
+  prove (times_packed(placed, word) > 0) == placed.map(settled => settled.word).has(word)
+}
