@@ -18,17 +18,33 @@ pub table color_of(leaning: Leaning) -> Str {
   :second => "#ff9478"
 }
 
+spec fn was_painted(sprite: Sprite) -> Bool {
+  any paint_sprite(_, painted) returned _ { identical(painted, sprite) }
+}
+
 pub fn paint_scene(pen: CanvasRenderingContext2D, scene: Scene) {
+  // Every word is painted, and there's no call to spare for painting one twice.
+  claim every sprite in scene.sprites { was_painted(sprite) }
+  claim paint_sprite.calls.size == scene.sprites.size
+
   pen.line_cap = :round
   pen.line_join = :round
   for vessel in scene.vessels { paint_vessel(pen, vessel) }
   if scene.stream is some(stream) { paint_stream(pen, stream) }
   take_up_font(pen)
-  for _, sprite in reverse scene.sprites {
+  for at, sprite in reverse scene.sprites {
+    invariant every done in scene.sprites[at..] { done.is_marked or was_painted(done) }
+    invariant paint_sprite.calls.size == scene.sprites[at..].count(done => not done.is_marked)
+
     if not sprite.is_marked { paint_sprite(pen, sprite) }
   }
 
-  for _, sprite in reverse scene.sprites {
+  for at, sprite in reverse scene.sprites {
+    invariant every done in scene.sprites[at..] { was_painted(done) }
+    invariant every done in scene.sprites { done.is_marked or was_painted(done) }
+    invariant paint_sprite.calls.size
+      == scene.sprites.size - scene.sprites[..at].count(left => left.is_marked)
+
     if sprite.is_marked { paint_sprite(pen, sprite) }
   }
 }

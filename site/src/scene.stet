@@ -14,7 +14,18 @@ pub data Stream { points: List<Point>, width: F64 }
 // Sprites are painted from last to first, so the heaviest words are on top.
 pub data Scene { vessels: List<Vessel>, sprites: List<Sprite>, stream: Stream? = none }
 
+// Whether the scene has the picture's container and all its words, in their places, and no more.
+pub spec fn is_just(scene: Scene, picture: Picture) -> Bool {
+  identical(scene.sprites, picture.sprites)
+    and scene.vessels.size == 1
+    and identical(scene.vessels[0].silhouette, picture.silhouette)
+    and scene.vessels[0].frame == Frame { center: picture_center, scale: 1.0, angle: 0.0 }
+    and scene.stream is none
+}
+
 pub fn Scene.still(picture: Picture) -> Scene {
+  claim is_just(result, picture)
+
   Scene { vessels: [Vessel { silhouette: picture.silhouette }], sprites: picture.sprites }
 }
 
@@ -38,6 +49,11 @@ fn is_near(sprite: Sprite, point: Point, slack: F64) -> Bool {
 
 // Dims the other words. Enlarging or ringing this one would hide its neighbors.
 pub fn Scene.single_out(edit self, word: Str) {
+  claim @sprites.size == old @sprites.size
+  claim every i, sprite in old @sprites {
+    identical(@sprites[i], sprite.posed(Pose { ..sprite.pose, opacity: @sprites[i].pose.opacity }))
+  }
+
   if not @sprites.any(sprite => sprite.word == word) { return }
   for edit sprite in @sprites {
     if sprite.word != word and not sprite.is_marked { sprite.pose.opacity *= 0.4 }
