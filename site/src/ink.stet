@@ -38,25 +38,89 @@ fn relative(box: Bounds, origin: Point, unit: F64) -> Bounds {
   }
 }
 
+// Whether the pixel can be seen, which is from a sixteenth of full opacity.
+spec fn Raster.is_inked(self, x: Int, y: Int) -> Bool { @pixels[4 * (y * @width + x) + 3] >= 16 }
+
+spec fn holds_pixel(box: Bounds, x: Int, y: Int) -> Bool {
+  box.left <= F64(x) and F64(x + 1) <= box.right and box.top <= F64(y) and F64(y + 1) <= box.bottom
+}
+
+// This rules out a NaN, which would spoil any box that it was joined to.
+spec fn is_proper(box: Bounds) -> Bool { box.left <= box.right and box.top <= box.bottom }
+
+// Whether all the ink in this many columns, from the left, is in the boxes.
+spec fn Raster.is_boxed(self, boxes: [Bounds], columns: Int) -> Bool {
+  every x in 0..columns {
+    every y in 0..@height {
+      if @is_inked(x, y) {
+        any box in boxes { holds_pixel(box, x, y) }
+      }
+    }
+  }
+}
+
 // Cuts the picture into upright slices, and joins neighbors whose ink is about as tall.
 pub fn Raster.inked_boxes(self) -> List<Bounds> {
+  claim @is_boxed(result, @width)
+
   var boxes = List<Bounds>()
   for left in 0..@width by slice_width {
-    slice = @ink_between(left, min(left + slice_width, @width)) else continue
+    invariant @is_boxed(boxes, min(left, @width)) and every box in boxes { is_proper(box) }
+
+    right = min(left + slice_width, @width)
+    slice = @ink_between(left, right) else continue
+    spec earlier = boxes
     if boxes.last() is some(last) and is_level_with(last, slice) {
       boxes[boxes.size - 1] = last.joined(slice)
     } else {
       boxes.push(slice)
     }
+
+    prove every x in 0..right {
+      every y in 0..@height {
+        (if holds_pixel(slice, x, y) { holds_pixel(boxes[boxes.size - 1], x, y) })
+          and every i, box in earlier {
+            if holds_pixel(box, x, y) { holds_pixel(boxes[i], x, y) }
+          }
+      }
+    }
+
+    prove @is_boxed(boxes, right)
   }
 
   boxes
 }
 
 fn Raster.ink_between(self, left: Int, right: Int) -> Bounds? {
+  require 0 <= left <= right <= @width
+  claim if result is some(box) { is_proper(box) }
+  claim every x in left..right {
+    every y in 0..@height {
+      if @is_inked(x, y) { result is some(box) and holds_pixel(box, x, y) }
+    }
+  }
+
   var top = @height, bottom = 0
   for y in 0..@height {
+    invariant 0 <= top <= @height and 0 <= bottom <= y and (bottom == 0 or top < bottom)
+    invariant every column in left..right {
+      every row in 0..y {
+        if @is_inked(column, row) { top <= row < bottom }
+      }
+    }
+
     for x in left..right {
+      invariant 0 <= top <= @height and 0 <= bottom <= y + 1 and (bottom == 0 or top < bottom)
+      invariant every column in left..right {
+        every row in 0..y {
+          if @is_inked(column, row) { top <= row < bottom }
+        }
+      }
+
+      invariant every column in left..x {
+        if @is_inked(column, y) { top <= y < bottom }
+      }
+
       if @pixels[4 * (y * @width + x) + 3] >= faintest_ink { (top, bottom) = (min(top, y), y + 1) }
     }
   }

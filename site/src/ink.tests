@@ -60,3 +60,44 @@ test "the footprint covers the ink at any size and turn" (size: u8, turn: Turn, 
     expect is_covered(footprint, (point * F64(size)).rotated(F64(turn) * turn_angle))
   }
 }
+
+// A letter's width, and how far it reaches above and below the baseline, in pixels.
+type Letter = (u8, u8, u8)
+
+// Letters side by side, written from (24, 78) in a font of 48.
+fn boxes_of(letters: [Letter]) -> List<Bounds> {
+  var boxes = List<Bounds>(), left = 24.0
+  for (width, above, below) in letters {
+    right = left + F64(width)
+    boxes.push(Bounds { left, top: 78.0 - F64(above), right, bottom: 78.0 + F64(below) })
+    left = right
+  }
+
+  boxes
+}
+
+// This finds the ink as painting does, from where the pen starts.
+fn expect_ink_covered(letters: [Letter], size: F64, turn: Turn) {
+  (boxes, pen) = (boxes_of(letters), Point { x: 24.0, y: 78.0 })
+  ink = Ink.from_boxes(boxes, pen, 48.0)
+  footprint = ink.footprint(size, turn)
+  for box in boxes {
+    for x in [box.left, box.center().x, box.right] {
+      for y in [box.top, box.center().y, box.bottom] {
+        point = (ink.start + (Point { x, y } - pen) / 48.0) * size
+        expect is_covered(footprint, point.rotated(F64(turn) * turn_angle))
+      }
+    }
+  }
+}
+
+test "the footprint covers a word of any shape" (first: Letter, rest: List<Letter>, turn: Turn) {
+  expect_ink_covered([first] + rest, 10.0, turn)
+}
+
+test "the footprint covers a word that's as long as the picture, at every turn" {
+  set_time_limit(120s)
+  (count, size) = each((5, 300.0), (160, 10.0))
+  letters: List<Letter> = List.filled_by(count, i => (30, u8(20 + i % 3 * 15), u8(i % 2 * 12)))
+  for turn in -12..=12 { expect_ink_covered(letters, size, turn) }
+}
