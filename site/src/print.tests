@@ -1,6 +1,8 @@
-import test_tabs { BrowserTab, wait }
+import json
+import test_tabs { BrowserTab, css, wait }
 import ./page_steps { anns_text, bos_text, open_ann_and_bo, open_page, open_with, settle }
 import ./png_reader { Bitmap, read_png }
+import ./sketch { Dot, Sketch }
 
 with test_tabs
 
@@ -30,7 +32,7 @@ const picture_rows = 2050
 
 // This reads the ink that the browser really painted. A word that ran into the outline, or into a
 // word of another color, would leave their two paints no more than a blended pixel apart.
-fn expect_no_paints_touch(bitmap: Bitmap) {
+fn expect_no_paints_touch(bitmap: Bitmap, least_ink: Int = 300_000) {
   var ink = 0
   for y in 2..picture_rows {
     for x in 2..bitmap.width - 2 {
@@ -43,19 +45,102 @@ fn expect_no_paints_touch(bitmap: Bitmap) {
     }
   }
 
-  expect ink > 300_000
+  expect ink > least_ink
 }
 
 test "in the saved picture, no word touches the outline or a word of another color" {
   set_time_limit(180s)
   tab = open_page()
-  for (container, emphasis) in [("Cat", "50"), ("Teapot", "0"), ("Whale", "100")] {
+  for (container, emphasis) in [("Cat", "50"), ("Teapot", "0"), ("Heart", "25"), ("Whale", "100")] {
     tab.click(container)
     tab.type("Emphasis", emphasis)
     bitmap = read_png(saved_png(tab))
     expect bitmap.width == 2800 and bitmap.height == 2475
     expect_no_paints_touch(bitmap)
   }
+}
+
+// Words whose ink is hard to measure. The last four are too long or too tall to be traced.
+const awkward_words: List<Text> = [
+  "supercalifragilisticexpialidocious",
+  "Donaudampfschifffahrtsgesellschaft",
+  "WHEREABOUTS",
+  "ǺǗỄǬ",
+  "nghiệng",
+  "достопримечательность",
+  "ευγνωμοσύνη",
+  "مستشفيات",
+  "שָׁלוֹם",
+  "შეყვარებული",
+  "猫",
+  "Llanfairpwllgwyngyllgogerychwyrndrobwllllantysiliogogogoch",
+  "AW{"W".repeat(28)}",
+  "so{"\u{302}".repeat(9)}ar",
+  "si{"\u{323}".repeat(9)}nk",
+]
+
+// The second writer has more small words than will fit, so they press in on every side.
+test "long words, tall accents and other scripts keep clear of their neighbors" {
+  set_time_limit(120s)
+  fillers = List.filled_by(785, i => "{"HEM".repeat(1 + i % 2)}{i}")
+  tab = open_with(awkward_words.join(" "), fillers.join(" "))
+  expect_no_paints_touch(read_png(saved_png(tab)), least_ink: 200_000)
+  listed = tab.texts(css("#left-out li"))
+  expect not listed.is_empty() and awkward_words.all(word => not listed.has(word))
+}
+
+fn stroke_through(corners: [(Int, Int)]) -> List<Dot> { corners.map(((x, y)) => Dot { x, y }) }
+
+test "in a drawn container, no word touches an outline or a loose line" {
+  set_time_limit(120s)
+  bow_tie = stroke_through([(4, 4), (996, 756), (996, 4), (4, 756)])
+  knot = stroke_through([(500, 150), (700, 380), (500, 610), (300, 380)])
+  whisker = stroke_through([(40, 300), (960, 460)])
+  tab = open_page()
+  tab.store(:local, "drawing", json.encode(Sketch { strokes: [bow_tie, knot, whisker] }))
+  tab.click("Yours")
+  expect_no_paints_touch(read_png(saved_png(tab)))
+}
+
+// Counts the separate patches of the first writer's blue, down to where it's a third as strong.
+fn count_patches(bitmap: Bitmap) -> Int {
+  var is_blue = List.filled_by(picture_rows * bitmap.width, at => {
+    color = bitmap.color_at(at % bitmap.width, at / bitmap.width)
+    (color & 0xff) - (color >> 16) >= 48
+  })
+
+  var patches = 0
+  for start in 0..is_blue.size {
+    if not is_blue[start] { continue }
+    patches += 1
+    var edge: List<Int> = [start]
+    while edge.pop() is some(at) {
+      if not replace(edit is_blue[at], false) { continue }
+      edge.extend([at - 1, at + 1, at - bitmap.width, at + bitmap.width])
+    }
+  }
+
+  patches
+}
+
+// Each of these digits is one patch of ink. So a word that's missed, or that runs into another of
+// its own color, leaves too few patches, and one that's painted in two places leaves too many.
+test "each word that isn't listed is painted once, and touches no other of its color" {
+  set_time_limit(120s)
+  digits: List<Text> = ["0", "3", "6", "8", "9"]
+  var words = List<Text>(), longest: List<Text> = [""]
+  for _ in 0..4 {
+    longest = longest.flat_map(word => digits.map(digit => "{word}{digit}"))
+    words += longest
+  }
+
+  text = List.filled_by(words.size, i => "{words[i]} ".repeat(1 + 60 / (i + 1))).join("")
+  tab = open_with(text, "")
+  tab.click(css("#left-out button"))
+  listed = Set.of(tab.texts(css("#left-out li")))
+  painted = words.filter(word => not listed.has(word))
+  expect painted.size > 200
+  expect count_patches(read_png(saved_png(tab))) == painted.sum(word => word.size)
 }
 
 // The two words have the same letters, so their ink goes by the square of their sizes. The rates

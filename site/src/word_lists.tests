@@ -1,5 +1,5 @@
 import test_tabs { css }
-import ./page_steps { bos_text, open_ann_and_bo, open_page, paste_text, settle }
+import ./page_steps { bos_text, open_ann_and_bo, open_page, open_with, paste_text, settle }
 
 with test_tabs
 
@@ -48,4 +48,30 @@ test "the caption says why the container is empty" {
   tab.type("First writer's text", "of the")
   settle()
   expect tab.texts(css(".caption")) == ["Every word is being skipped."]
+}
+
+test "showing all the words that didn't fit shows every one of thousands, the heaviest first" {
+  set_time_limit(180s)
+  words = List.filled_by(6000, i => "word{i.zero_pad(4)}")
+  tab = open_with(words.join(" "), "")
+  expect tab.count(css("#left-out li")) == 80
+  label = tab.texts(css("#left-out button"))
+  tab.click(css("#left-out button"))
+  listed = tab.texts(css("#left-out li"))
+  expect label == ["Show all {listed.size.with_commas()}"]
+  expect listed == listed.sorted() and listed[listed.size - 5200..] == words[800..]
+  expect tab.texts(css(".caption"))
+    == ["{6000 - listed.size} words fit, and {listed.size.with_commas()} didn't."]
+  expect tab.is_visible("1–10 of 6,000")
+  tab.click("Show fewer")
+  expect tab.texts(css("#left-out li")) == listed[..80]
+}
+
+test "counts in the thousands are shown exactly, and not rounded" {
+  tab = open_with("{"sea ".repeat(12_345)}gull", "{"gull ".repeat(1001)}sea")
+  expect tab.texts(css(".length")) == ["12,346 words", "1,002 words"]
+  expect tab.texts(css("tbody td")).chunks(6).map(cells => cells.join(" "))
+    == ["sea 12345 1 999.9 1.0 Ann", "gull 1 1001 0.081 999.0 Bo"]
+  expect tab.texts(css(".figures"))
+    == ["12,345 times, or 999.9 per 1,000", "1 time, or 1.0 per 1,000"]
 }
