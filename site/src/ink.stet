@@ -138,6 +138,10 @@ fn is_level_with(a: Bounds, b: Bounds) -> Bool {
 const air_beside = 0.07
 const air_above = 0.012
 
+// A browser moves a level word up or down to a whole pixel. On the coarsest canvas that's as much
+// as a third of a unit, which is more than a small word's air.
+const least_air = 0.4
+
 // Every cell that the word touches, measured from the cell that its middle is in the middle of.
 pub fn Ink.footprint(self, size: F64, turn: Turn) -> List<Run> {
   heading = direction(F64(turn) * turn_angle)
@@ -164,11 +168,12 @@ pub fn Ink.footprint(self, size: F64, turn: Turn) -> List<Run> {
 }
 
 fn enlarged(box: Bounds, size: F64, slack: F64) -> Bounds {
+  air = max(air_above * size, least_air)
   Bounds {
     left: (box.left - air_beside) * size - slack,
-    top: (box.top - air_above) * size - slack,
+    top: box.top * size - air - slack,
     right: (box.right + air_beside) * size + slack,
-    bottom: (box.bottom + air_above) * size + slack,
+    bottom: box.bottom * size + air + slack,
   }
 }
 

@@ -101,3 +101,12 @@ test "the footprint covers a word that's as long as the picture, at every turn" 
   letters: List<Letter> = List.filled_by(count, i => (30, u8(20 + i % 3 * 15), u8(i % 2 * 12)))
   for turn in -12..=12 { expect_ink_covered(letters, size, turn) }
 }
+
+test "the footprint still covers a small word that the browser has moved to a whole pixel" {
+  for tenths in 100..300 {
+    size = F64(tenths) / 10.0
+    for y in [-0.4 * size - 1.0 / 3.0, 0.4 * size + 1.0 / 3.0] {
+      expect is_covered(hum().footprint(size, 0), Point { x: -0.9 * size, y })
+    }
+  }
+}
