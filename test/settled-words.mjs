@@ -1,0 +1,117 @@
+#!/usr/bin/env node
+// Pours two long texts into each container of the built site, with its real workers, and holds
+// what's on the screen to the rules, word by word. The texts are made from known counts.
+import assert from "node:assert/strict"
+import { readFile } from "node:fs/promises"
+import { withSite } from "./chromium.mjs"
+
+const spy = await readFile(new URL("spy.js", import.meta.url), "utf8")
+
+const stems = [
+  "fjord", "QUAY", "jiffy", "Wm", "o", "don't", "ǺǗỄǬ", "nghiệng", "щедрый", "ευχή", "مستشفى",
+  "שָׁלוֹם", "ყვავილი", "ນ້ຳ", "नमस्ते", "ねこ", "7️⃣", "abc\u202eelf",
+]
+
+// These are long, or too long or tall to be traced, and come among the heaviest.
+const giants = [
+  "supercalifragilisticexpialidocious", "Llanfairpwllgwyngyllgogerychwyrndrobwllllantysiliogogogoch",
+  `so${"\u0302".repeat(9)}ar`, `si${"\u0323".repeat(9)}nk`,
+]
+
+// The texts have about 65,000 and 30,000 words. A few are common and most are rare, as in real ones.
+function vocabulary() {
+  const spellings = Array.from({ length: 8000 }, (_, i) => {
+    const stem = stems[i % stems.length], number = Math.floor(i / stems.length)
+    return number === 0 ? stem : `${number}${stem}`
+  })
+  spellings.splice(45, 0, ...giants)
+  return spellings.map((text, i) => ({
+    text,
+    counts: [Math.ceil((1 + i % 5) * 2500 / (i + 2)), Math.floor((i % 7) * 1400 / (i + 2))],
+  }))
+}
+
+const textOf = (words, side) => words.map((it) => `${it.text} `.repeat(it.counts[side])).join("")
+
+// This follows README.md, in rates over a common denominator.
+function judge(words, emphasis) {
+  const lengths = [0, 1].map((side) => words.reduce((sum, it) => sum + it.counts[side], 0) || 1)
+  return new Map(words.map(({ text, counts }) => {
+    const [first, second] = [counts[0] * lengths[1], counts[1] * lengths[0]]
+    const weight = { 0: Math.min(first, second), 50: first + second, 100: Math.abs(first - second) }
+    const color = first > 2 * second ? "#7fd4e0" : second > 2 * first ? "#ff9478" : "#fbeccb"
+    return [text, { weight: weight[emphasis], color }]
+  }))
+}
+
+function check(title, { painted, listed, caption, faults }, words, emphasis = 50) {
+  console.log(`${title}: ${caption}`)
+  assert.deepEqual(faults, [])
+  assert.ok(painted.length >= 100, "the container is full")
+
+  const truth = judge(words, emphasis)
+  assert.deepEqual([...painted.map((it) => it.text), ...listed].sort(), [...truth.keys()].sort())
+  const leftOut = listed.length.toLocaleString("en")
+  assert.equal(caption, `${painted.length} words fit, and ${leftOut} didn't.`)
+
+  const weightOf = (word) => truth.get(word.text).weight
+  const lightestFirst = painted.toSorted((a, b) => weightOf(a) - weightOf(b))
+  assert.ok(lightestFirst.at(-1).size > 2 * lightestFirst[0].size, "the heaviest word stands out")
+  for (const [i, word] of lightestFirst.entries()) {
+    assert.equal(word.color, truth.get(word.text).color, `${word.text} has its writer's color`)
+    assert.ok(i === 0 || word.size > lightestFirst[i - 1].size - 1e-5, `${word.text} is too small`)
+  }
+  return new Set(painted.map((it) => it.text))
+}
+
+// Two loops, one of which crosses itself, and a loose line across both.
+const strokes = [
+  [[4, 4], [996, 756], [996, 4], [4, 756]],
+  [[500, 150], [700, 380], [500, 610], [300, 380]],
+  [[40, 300], [960, 460]],
+].map((corners) => corners.map(([x, y]) => ({ x, y })))
+
+function prelude(words, extra = "") {
+  const saved = {
+    "first-writer": { name: "Ann", text: textOf(words, 0) },
+    "second-writer": { name: "Bo", text: textOf(words, 1) },
+    choices: { skips_little_words: false },
+    drawing: { strokes },
+  }
+  return `${spy}; ${extra}
+    for (const [key, value] of Object.entries(${JSON.stringify(saved)})) {
+      localStorage.setItem(key, JSON.stringify(value))
+    }`
+}
+
+await withSite(process.env.SITE, async (open) => {
+  const words = vocabulary()
+  let run = await open(prelude(words))
+  const after = (change) => run(`spy.after(() => { ${change} })`)
+
+  const painted = check("Cat", await after(""), words)
+  assert.deepEqual([...stems, ...giants].filter((text) => !painted.has(text)), [])
+  check("Teapot", await after(`spy.click("Teapot")`), words)
+  check("What they share", await after(`spy.type("Emphasis", 0)`), words, 0)
+
+  // That was a pour and a glide. The rest go straight to their places, which is quicker.
+  await run("spy.reduceMotion()")
+  check("The middle", await after(`spy.type("Emphasis", 50)`), words)
+  for (const container of ["Whale", "Yours", "Heart"]) {
+    check(container, await after(`spy.click("${container}")`), words)
+  }
+
+  check("Their favorites", await after(`spy.type("Emphasis", 100)`), words, 100)
+
+  // The same words in capitals have other ink, which has to be measured afresh.
+  const loud = words.map(({ text, counts }) => ({ text: text.toUpperCase(), counts: [counts[0], 0] }))
+  await after(`spy.type("Second writer's text", "")`)
+  const retyped = await after(`spy.type("First writer's text", ${JSON.stringify(textOf(loud, 0))})`)
+  check("In capitals", retyped, loud, 100)
+
+  run = await open(prelude(words, "spy.hidePixels()"))
+  check("With pixels hidden", await after(""), words)
+
+  run = await open(prelude(words, "spy.breakWorkers()"))
+  check("With no worker", await after(""), words)
+})

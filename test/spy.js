@@ -1,0 +1,137 @@
+// Runs in the page, before the page's own code. It notes each word that's painted on the canvas, and
+// then paints each again alone, to learn which pixels are whose.
+const spy = (() => {
+  const Pen = CanvasRenderingContext2D.prototype
+  const { clearRect, fillText, getImageData } = Pen
+  const settings = [
+    "font", "textAlign", "textBaseline", "direction", "textRendering", "letterSpacing", "fillStyle",
+  ]
+  const night = [0x22, 0x1d, 0x3a, 0xff]
+  const faintestInk = 16
+
+  // The latest frame: its words, and the canvas as it was before the first of them.
+  let words = [], backdrop
+
+  function copyOf(canvas) {
+    const pen = new OffscreenCanvas(canvas.width, canvas.height).getContext("2d", {
+      willReadFrequently: true,
+    })
+    pen.drawImage(canvas, 0, 0)
+    return pen
+  }
+
+  Pen.clearRect = function (...area) {
+    if (this.canvas.isConnected) words = []
+    clearRect.apply(this, area)
+  }
+
+  Pen.fillText = function (text, x, y, ...rest) {
+    if (this.canvas.isConnected) {
+      if (words.length === 0) backdrop = copyOf(this.canvas)
+      const style = Object.fromEntries(settings.map((name) => [name, this[name]]))
+      words.push({ text, x, y, style, transform: this.getTransform() })
+    }
+    fillText.call(this, text, x, y, ...rest)
+  }
+
+  const pixelsOf = (pen) => pen.getImageData(0, 0, pen.canvas.width, pen.canvas.height).data
+
+  // The place and color of each of a word's pixels. It looks well past where the browser says that
+  // the ink ends, since the page relies on that answer.
+  function inkOf({ text, x, y, style, transform }, pen) {
+    pen.reset()
+    Object.assign(pen, style).setTransform(transform)
+    pen.fillText(text, x, y)
+    const size = pen.measureText(text), spare = 48
+    const corners = [x - size.actualBoundingBoxLeft - spare, x + size.actualBoundingBoxRight + spare]
+      .flatMap((x) => [
+        transform.transformPoint({ x, y: y - size.actualBoundingBoxAscent - spare }),
+        transform.transformPoint({ x, y: y + size.actualBoundingBoxDescent + spare }),
+      ])
+    const ranges = [corners.map((it) => it.x), corners.map((it) => it.y)]
+    const [left, top] = ranges.map((range) => Math.floor(Math.min(...range)))
+    const [right, bottom] = ranges.map((range) => Math.ceil(Math.max(...range)))
+    const { data, width } = pen.getImageData(left, top, right - left, bottom - top), ink = []
+    for (let i = 0; i < data.length / 4; i++) {
+      if (data[4 * i + 3] < faintestInk) continue
+      const at = (top + Math.floor(i / width)) * pen.canvas.width + left + i % width
+      ink.push({ at, color: data.subarray(4 * i, 4 * i + 4) })
+    }
+    return ink
+  }
+
+  function faultsOf(canvas) {
+    const scratch = copyOf(canvas), shown = pixelsOf(scratch), below = pixelsOf(backdrop)
+    const owners = new Map(), faults = new Set()
+    for (const word of words) {
+      let expected = 0, found = 0
+      for (const { at, color } of inkOf(word, scratch)) {
+        if (owners.has(at)) faults.add(`${word.text} overlaps ${owners.get(at)}`)
+        owners.set(at, word.text)
+        if (night.some((it, i) => below[4 * at + i] !== it)) faults.add(`${word.text} crosses a line`)
+        expected += (color[1] - night[1]) * color[3] / 255
+        found += shown[4 * at + 1] - night[1]
+      }
+      if (!(found > 0.8 * expected && expected > 0)) faults.add(`${word.text} can't be seen`)
+    }
+    return [...faults]
+  }
+
+  async function until(condition) {
+    const deadline = performance.now() + 120_000
+    while (!condition()) {
+      if (performance.now() > deadline) throw Error(`never happened: ${condition}`)
+      await new Promise((resolve) => setTimeout(resolve, 20))
+    }
+  }
+
+  const canvas = () => document.querySelector("canvas")
+  const texts = (selector) => [...document.querySelectorAll(selector)].map((it) => it.textContent)
+  const button = (label) =>
+    [...document.querySelectorAll("button")].find((it) => it.textContent.trim().startsWith(label))
+
+  return {
+    // Makes a change, waits for the words to settle, and says what the page then shows.
+    async after(change) {
+      const before = words
+      change()
+      await until(() => words !== before && words.length > 0 && canvas().ariaBusy === "false")
+      button("Show all")?.click()
+      await until(() => !button("Show all"))
+      await new Promise((resolve) => requestAnimationFrame(() => requestAnimationFrame(resolve)))
+      return {
+        painted: words.map(({ text, style, transform }) => (
+          { text, color: style.fillStyle, size: Math.hypot(transform.a, transform.b) }
+        )),
+        listed: texts("#left-out li"),
+        caption: texts(".caption")[0],
+        faults: faultsOf(canvas()),
+      }
+    },
+
+    click: (label) => button(label).click(),
+
+    type(label, value) {
+      const field = document.querySelector(`[aria-label="${label}"]`)
+      Object.assign(field, { value }).dispatchEvent(new Event("input", { bubbles: true }))
+    },
+
+    reduceMotion() {
+      const matches = window.matchMedia.bind(window)
+      window.matchMedia = (query) => matches(query.includes("reduced-motion") ? "all" : query)
+    },
+
+    breakWorkers() {
+      window.Worker = class extends Worker { constructor() { super("/missing.js") } }
+    },
+
+    // As a browser does that guards against fingerprinting.
+    hidePixels() {
+      Pen.getImageData = function (...area) {
+        const image = getImageData.apply(this, area)
+        image.data.fill(0)
+        return image
+      }
+    },
+  }
+})()
