@@ -37,6 +37,9 @@ pub fn rank(vocabulary: Vocabulary, emphasis: Emphasis, skipped: Set<Text>) -> L
 
   var words = List<Ranked>()
   for word, term in vocabulary.terms {
+    // A word that has been ranked doesn't come round again.
+    invariant has_no_repeats(words) and every ranked in words { not _rest.has(ranked.word) }
+
     if not skipped.has(word) { words.push(weigh(word, term, vocabulary.totals, emphasis)) }
   }
 

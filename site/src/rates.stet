@@ -32,6 +32,9 @@ pub fn Rates.weight(self, emphasis: Emphasis) -> Int {
   claim if emphasis == 50 { result == 50 * (@first + @second) }
   claim if emphasis == 100 { result == 100 * (@first - @second).abs() }
 
+  // Between its ends, the slider moves evenly.
+  claim result == (100 - emphasis) * 2 * min(@first, @second) + emphasis * (@first - @second).abs()
+
   in_common = 2 * min(@first, @second)
   distinctive = @combined() - in_common
   (100 - emphasis) * in_common + emphasis * distinctive
