@@ -73,6 +73,22 @@ pub proof fn length_gives_no_advantage(
   claim Rates.of(longer_counts, longer_totals).leaning() == Rates.of(counts, totals).leaning()
   claim Rates.of(longer_counts, longer_totals).weight(emphasis)
     == times * Rates.of(counts, totals).weight(emphasis)
+
+  // Both rates grow by that factor. Without this step, the search is long and only just succeeds.
+  weight_scales(Rates.of(counts, totals), Rates.of(longer_counts, longer_totals), times, emphasis)
+}
+
+proof fn weight_scales(rates: Rates, larger: Rates, times: Int, emphasis: Emphasis) {
+  require times >= 1
+    and larger.first == times * rates.first
+    and larger.second == times * rates.second
+  claim larger.weight(emphasis) == times * rates.weight(emphasis)
+
+  // The same writer has the lower rate in both.
+  prove min(larger.first, larger.second) == times * min(rates.first, rates.second)
+
+  // So the difference between the rates grows alike.
+  prove (larger.first - larger.second).abs() == times * (rates.first - rates.second).abs()
 }
 
 // It makes no difference which text is pasted first, so the rule above holds for both.
