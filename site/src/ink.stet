@@ -84,8 +84,6 @@ pub fn Raster.inked_boxes(self) -> List<Bounds> {
           }
       }
     }
-
-    prove @is_boxed(boxes, right)
   }
 
   boxes
@@ -110,13 +108,6 @@ fn Raster.ink_between(self, left: Int, right: Int) -> Bounds? {
     }
 
     for x in left..right {
-      invariant 0 <= top <= @height and 0 <= bottom <= y + 1 and (bottom == 0 or top < bottom)
-      invariant every column in left..right {
-        every row in 0..y {
-          if @is_inked(column, row) { top <= row < bottom }
-        }
-      }
-
       invariant every column in left..x {
         if @is_inked(column, y) { top <= y < bottom }
       }

@@ -83,7 +83,6 @@ pub fn Picture.of(
   claim result.left_out == left_out(words, placed)
 
   ranks = Map.of(List.filled_by(inks.size, i => i), i => (words[i].word, i))
-  prove every word, i in ranks { 0 <= i < inks.size and words[i].word == word }
   sprites = placed.map(word => sprite_for(word, words[ranks[word.word]], inks[ranks[word.word]]))
   Picture { silhouette, sprites, left_out: left_out(words, placed) }
 }

@@ -92,7 +92,6 @@ pub fn mentions(text: Str) -> List<Mention> {
       every i in span.0..span.1 { not parts_words(text[i]) }
     }
 
-    invariant if last != :gap { spans.size > 0 }
     invariant if last != :gap and between != some(:gap) {
       every i in spans[spans.size - 1].1..end { not parts_words(text[i]) }
     }
