@@ -15,7 +15,7 @@ const stems = [
 // These are long, or too long or tall to be traced, and come among the heaviest.
 const giants = [
   "supercalifragilisticexpialidocious", "Llanfairpwllgwyngyllgogerychwyrndrobwllllantysiliogogogoch",
-  `so${"\u0302".repeat(9)}ar`, `si${"\u0323".repeat(9)}nk`,
+  `o${"\u0302".repeat(12)}`.repeat(8), `o${"\u0323".repeat(12)}`.repeat(8),
 ]
 
 // The texts have about 65,000 and 30,000 words. A few are common and most are rare, as in real ones.

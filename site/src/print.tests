@@ -75,8 +75,8 @@ const awkward_words: List<Text> = [
   "猫",
   "Llanfairpwllgwyngyllgogerychwyrndrobwllllantysiliogogogoch",
   "AW{"W".repeat(28)}",
-  "so{"\u{302}".repeat(9)}ar",
-  "si{"\u{323}".repeat(9)}nk",
+  "o{"\u{302}".repeat(12)}".repeat(8),
+  "o{"\u{323}".repeat(12)}".repeat(8),
 ]
 
 // The second writer has more small words than will fit, so they press in on every side.
