@@ -29,7 +29,7 @@ function connect(chromium) {
     for (const message of messages.map((it) => JSON.parse(it))) waiting.get(message.id)?.(message)
   })
   return (method, params, sessionId) => new Promise((resolve, reject) => {
-    waiting.set(++lastId, ({ result, error }) => error ? reject(Error(error.message)) : resolve(result))
+    waiting.set(++lastId, (it) => it.error ? reject(Error(it.error.message)) : resolve(it.result))
     chromium.stdio[3].write(JSON.stringify({ id: lastId, method, params, sessionId }) + "\0")
   })
 }

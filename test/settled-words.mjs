@@ -14,11 +14,12 @@ const stems = [
 
 // These are long, or too long or tall to be traced, and come among the heaviest.
 const giants = [
-  "supercalifragilisticexpialidocious", "Llanfairpwllgwyngyllgogerychwyrndrobwllllantysiliogogogoch",
+  "supercalifragilisticexpialidocious",
+  "Llanfairpwllgwyngyllgogerychwyrndrobwllllantysiliogogogoch",
   `o${"\u0302".repeat(12)}`.repeat(8), `o${"\u0323".repeat(12)}`.repeat(8),
 ]
 
-// The texts have about 65,000 and 30,000 words. A few are common and most are rare, as in real ones.
+// The texts have about 65,000 and 30,000 words. As in real ones, most are rare.
 function vocabulary() {
   const spellings = Array.from({ length: 8000 }, (_, i) => {
     const stem = stems[i % stems.length], number = Math.floor(i / stems.length)
@@ -104,7 +105,7 @@ await withSite(process.env.SITE, async (open) => {
   check("Their favorites", await after(`spy.type("Emphasis", 100)`), words, 100)
 
   // The same words in capitals have other ink, which has to be measured afresh.
-  const loud = words.map(({ text, counts }) => ({ text: text.toUpperCase(), counts: [counts[0], 0] }))
+  const loud = words.map((it) => ({ text: it.text.toUpperCase(), counts: [it.counts[0], 0] }))
   await after(`spy.type("Second writer's text", "")`)
   const retyped = await after(`spy.type("First writer's text", ${JSON.stringify(textOf(loud, 0))})`)
   check("In capitals", retyped, loud, 100)

@@ -1,5 +1,5 @@
-// Runs in the page, before the page's own code. It notes each word that's painted on the canvas, and
-// then paints each again alone, to learn which pixels are whose.
+// Runs in the page, before the page's own code. It notes each word that's painted on the canvas,
+// and then paints each again alone, to learn which pixels are whose.
 const spy = (() => {
   const Pen = CanvasRenderingContext2D.prototype
   const { clearRect, fillText, getImageData } = Pen
@@ -43,11 +43,11 @@ const spy = (() => {
     Object.assign(pen, style).setTransform(transform)
     pen.fillText(text, x, y)
     const size = pen.measureText(text), spare = 48
-    const corners = [x - size.actualBoundingBoxLeft - spare, x + size.actualBoundingBoxRight + spare]
-      .flatMap((x) => [
-        transform.transformPoint({ x, y: y - size.actualBoundingBoxAscent - spare }),
-        transform.transformPoint({ x, y: y + size.actualBoundingBoxDescent + spare }),
-      ])
+    const ends = [x - size.actualBoundingBoxLeft - spare, x + size.actualBoundingBoxRight + spare]
+    const corners = ends.flatMap((x) => [
+      transform.transformPoint({ x, y: y - size.actualBoundingBoxAscent - spare }),
+      transform.transformPoint({ x, y: y + size.actualBoundingBoxDescent + spare }),
+    ])
     const ranges = [corners.map((it) => it.x), corners.map((it) => it.y)]
     const [left, top] = ranges.map((range) => Math.floor(Math.min(...range)))
     const [right, bottom] = ranges.map((range) => Math.ceil(Math.max(...range)))
@@ -68,7 +68,8 @@ const spy = (() => {
       for (const { at, color } of inkOf(word, scratch)) {
         if (owners.has(at)) faults.add(`${word.text} overlaps ${owners.get(at)}`)
         owners.set(at, word.text)
-        if (night.some((it, i) => below[4 * at + i] !== it)) faults.add(`${word.text} crosses a line`)
+        const isInside = night.every((it, i) => below[4 * at + i] === it)
+        if (!isInside) faults.add(`${word.text} crosses a line`)
         expected += (color[1] - night[1]) * color[3] / 255
         found += shown[4 * at + 1] - night[1]
       }
