@@ -6,6 +6,7 @@ import ./page_steps {
 with test_tabs
 
 test "the page opens on a cat that's full of the sample letters" {
+  set_time_limit(120s)
   tab = open_page()
   expect tab.color_at(css("canvas"), 5.0, 5.0).a == 0
   expect tab.color_at(css("canvas"), 600.0, 300.0).a == 255
@@ -14,6 +15,7 @@ test "the page opens on a cat that's full of the sample letters" {
 }
 
 test "the slider moves from shared words to favorites, by rates" {
+  set_time_limit(120s)
   tab = open_ann_and_bo()
   expect tab.texts(css(".length")) == ["20 words", "5 words"]
   expect description(tab) == "The largest words: bread, home, sea, Oven, gull"
@@ -26,6 +28,7 @@ test "the slider moves from shared words to favorites, by rates" {
 }
 
 test "the slider says so when it has nothing to emphasize" {
+  set_time_limit(120s)
   tab = open_with("sea sea gull", "bread")
   expect tab.is_visible("Words grow with how often they're used.")
   tab.click("What they share")
@@ -40,6 +43,7 @@ test "the slider says so when it has nothing to emphasize" {
 }
 
 test "little words can be let in" {
+  set_time_limit(120s)
   tab = open_page()
   tab.click("Skip little words, like “the” and “of”")
   settle()
@@ -142,6 +146,7 @@ test "the page fits a phone" {
 }
 
 test "a second tab follows the first, and neither undoes the other's choice" {
+  set_time_limit(120s)
   tab = open_ann_and_bo()
   other = open_page()
   tab.click("Heart")

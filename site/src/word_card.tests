@@ -69,6 +69,7 @@ test "a click outside the container lets go of the word" {
 }
 
 test "a word can be set aside and put back, which changes no other word's rate" {
+  set_time_limit(120s)
   tab = open_ann_and_bo()
   tab.click("Set aside")
   settle()

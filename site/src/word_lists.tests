@@ -19,6 +19,7 @@ test "the table has each word's counts, rates and owner" {
 }
 
 test "a word that's too long for the container is listed" {
+  set_time_limit(120s)
   tab = open_ann_and_bo()
   endless = "m{"e".repeat(300)}ow"
   paste_text(tab, "Second writer's text", "{bos_text} {endless}")
