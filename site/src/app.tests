@@ -70,13 +70,24 @@ test "clearing empties the picture, and the sample can be brought back" {
   expect tab.is_visible("Sample letters")
 }
 
-test "undoing a clear keeps a text that has been begun since" {
+test "undoing a clear brings both texts back, and keeps what has been typed since" {
   tab = open_ann_and_bo()
   tab.click("Clear both")
   tab.type("First writer's text", "new")
+  tab.type("Second writer's name", "Zoe")
   tab.click("Undo")
-  expect tab.value("First writer's text") == "new"
+  expect tab.value("First writer's text") == "{anns_text}\n\nnew"
   expect tab.value("Second writer's text") == bos_text
+  expect tab.texts(css(".legend li")) == ["Ann", "Both", "Zoe"]
+}
+
+test "the sample isn't offered over names that have been typed" {
+  tab = open_with("", "")
+  expect not tab.is_visible("Load the sample")
+  tab.click("Clear both")
+  tab.click("Load the sample")
+  tab.click("Undo")
+  expect tab.texts(css(".legend li")) == ["Ann", "Both", "Bo"]
 }
 
 test "files replace the sample, and then add up" {
