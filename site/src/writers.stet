@@ -9,6 +9,24 @@ import ./vocabulary { Side, tally }
 pub data Writer { name: Text = "", text: Text = "" }
 pub Writer is Json
 
+// The page may write over a blank writer without asking.
+fn Writer.is_blank(self) -> Bool {
+  claim result == (@name.is_blank() and @text.is_blank())
+
+  @text.is_blank()
+}
+
+// What Undo gives back, when a writer was `cleared` and the fields now hold `since`.
+fn restored(cleared: Writer, since: Writer, example: Writer) -> Writer {
+  // No text of the person's own is lost, and nor is a name that they have just typed.
+  claim cleared == example or cleared.text.is_blank() or result.text.starts_with(cleared.text)
+  claim since == example or since.text.is_blank() or result.text.ends_with(since.text)
+  claim since == example or since.name.is_blank() or result.name == since.name
+  claim if since.is_blank() or since == example { result == cleared }
+
+  if since.text.is_blank() or since == example { cleared } else { since }
+}
+
 const nells_letters: Str = embed "letters/nell.txt"
 const tomas_letters: Str = embed "letters/tomas.txt"
 
@@ -29,7 +47,7 @@ live first_mentions = mentions(@first_text)
 live second_mentions = mentions(@second_text)
 
 pub live vocabulary = tally(@first_mentions, @second_mentions)
-pub live are_blank = @first_text.is_blank() and @second_text.is_blank()
+pub live are_blank = Side.all.all(side => writer(side).is_blank())
 pub live are_sample = Side.all.all(side => writer(side) == sample(side))
 
 pub fn writer(side: Side) -> Writer {
@@ -79,7 +97,7 @@ pub action clear() {
   Window.focus("text-first")
   if await toasts.show_with_button("Both texts were cleared.", "Undo") {
     for (side, before) in cleared {
-      if writer(side).text.is_blank() or writer(side) == sample(side) { set_writer(side, before) }
+      set_writer(side, restored(before, writer(side), sample(side)))
     }
   }
 }
