@@ -11,9 +11,7 @@ pub Writer is Json
 
 // The page may write over a blank writer without asking.
 fn Writer.is_blank(self) -> Bool {
-  claim result == (@name.is_blank() and @text.is_blank())
-
-  @text.is_blank()
+  @name.is_blank() and @text.is_blank()
 }
 
 // What Undo gives back, when a writer was `cleared` and the fields now hold `since`.
@@ -24,7 +22,17 @@ fn restored(cleared: Writer, since: Writer, example: Writer) -> Writer {
   claim since == example or since.name.is_blank() or result.name == since.name
   claim if since.is_blank() or since == example { result == cleared }
 
-  if since.text.is_blank() or since == example { cleared } else { since }
+  if since.is_blank() or since == example { return cleared }
+  if cleared == example { return since }
+  Writer {
+    name: if since.name.is_blank() { cleared.name } else { since.name },
+    text: joined(cleared.text, since.text),
+  }
+}
+
+fn joined(earlier: Text, later: Text) -> Text {
+  if earlier.is_blank() { return later }
+  if later.is_blank() { earlier } else { "{earlier}\n\n{later}" }
 }
 
 const nells_letters: Str = embed "letters/nell.txt"
@@ -88,7 +96,6 @@ pub fn load_sample() {
   for side in Side.all { set_writer(side, sample(side)) }
 }
 
-// Undo leaves alone a text that has been begun since.
 pub action clear() {
   overlap if running
 
@@ -113,6 +120,5 @@ pub action add_file(side: Side, file: File) {
 
   if writer(side) == sample(side) { set_writer(side, Writer {}) }
   before = writer(side).text
-  is_fresh = before.is_blank() or before == sample(side).text
-  set_text(side, if is_fresh { added } else { "{before}\n\n{added}" })
+  set_text(side, if before == sample(side).text { added } else { joined(before, added) })
 }
