@@ -1,5 +1,5 @@
 import test_tabs { BrowserTab, css, open_blank_tab }
-import ./page_steps { open_ann_and_bo, settle }
+import ./page_steps { open_ann_and_bo, open_page, settle }
 
 with test_tabs
 
@@ -84,6 +84,26 @@ test "leaving the pad keeps the draft, and doesn't change the container" {
   tab.click("Heart")
   tab.click("Draw")
   expect has_strokes(tab, "1 stroke")
+}
+
+test "a drawing that hasn't been poured in yet is still there after a reload" {
+  tab = open_ann_and_bo()
+  tab.click("Draw")
+  draw(tab, square)
+  tab.reload()
+  tab.click("Draw")
+  expect has_strokes(tab, "1 stroke") and not tab.is_visible("Yours")
+}
+
+test "a tab that was already open doesn't draw over another's container from a blank pad" {
+  set_time_limit(120s)
+  tab = open_ann_and_bo()
+  other = open_page()
+  tab.click("Draw")
+  draw(tab, square)
+  tab.click("Pour the words in")
+  other.click("Draw")
+  expect has_strokes(other, "1 stroke")
 }
 
 test "an interrupted touch leaves no stroke, and a second finger doesn't join in" {
