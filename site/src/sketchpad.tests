@@ -1,5 +1,5 @@
 import test_tabs { BrowserTab, css, open_blank_tab }
-import ./page_steps { open_ann_and_bo, open_page, settle }
+import ./page_steps { open_ann_and_bo, open_page, open_with, settle }
 
 with test_tabs
 
@@ -104,6 +104,33 @@ test "a tab that was already open doesn't draw over another's container from a b
   tab.click("Pour the words in")
   other.click("Draw")
   expect has_strokes(other, "1 stroke")
+}
+
+type Interruption = not_now | other_container | pour | reload | other_tab
+
+test "whatever two things come between strokes, the pad has every stroke that was drawn" {
+  set_time_limit(180s)
+  tabs = [open_with("", ""), open_page()]
+  var current = 0, drawn = 0
+  for first in Interruption.all {
+    for second in Interruption.all {
+      tabs[current].click("Draw")
+      draw(tabs[current], square)
+      drawn += 1
+      for interruption in [first, second] {
+        match interruption {
+          :not_now => tabs[current].click("Not now")
+          :other_container => tabs[current].click("Heart")
+          :pour => tabs[current].click("Pour the words in")
+          :reload => tabs[current].reload()
+          :other_tab => current = 1 - current
+        }
+
+        tabs[current].click("Draw")
+        expect has_strokes(tabs[current], drawn.with_noun("stroke", "strokes"))
+      }
+    }
+  }
 }
 
 test "an interrupted touch leaves no stroke, and a second finger doesn't join in" {
