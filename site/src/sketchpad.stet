@@ -1,5 +1,6 @@
 // The pad that a container is drawn on.
 import icons { Icon }
+import storage
 import extra/undo
 import ./keepsake
 import ./scene { Scene, Vessel }
@@ -8,12 +9,35 @@ import ./surface { Surface, point_of }
 
 pub var is_open = false
 
-// The draft outlasts the pad, so a stray click on another container doesn't lose it.
-var draft = keepsake.drawing
+// Undo would erase what another tab has drawn, so the history ends there.
 var history = undo.History<Sketch>.new()
+live saved_draft = storage.slot("draft", Sketch {}, on.outside_change: @history.clear())
+live draft = @saved_draft.value
 
-pub fn open() { @is_open = true }
+// A blank pad begins from the container that was last poured into, unless it has just been wiped.
+pub fn open() {
+  if @draft.strokes.is_empty() and not @history.can_undo() { @saved_draft.set(keepsake.drawing) }
+  @is_open = true
+}
+
 pub fn close() { @is_open = false }
+
+fn add_stroke(dots: List<Dot>) {
+  if dots.size < 2 { return }
+  @history.record(@draft)
+  @saved_draft.change(it => it.strokes.push(copy dots))
+}
+
+fn wipe() {
+  @history.record(@draft)
+  @saved_draft.set(Sketch {})
+}
+
+fn undo_stroke() {
+  var sketch = copy @draft
+  @history.undo(edit sketch)
+  @saved_draft.set(sketch)
+}
 
 fn leave() {
   close()
@@ -45,11 +69,7 @@ pub view Sketchpad() {
   }
 
   fn finish(event: PointerEvent) {
-    if @gesture?.pointer != event.id { return }
-    dots = @gesture.take()?.dots else []
-    if dots.size > 1 {
-      @history.change(edit @draft, it => it.strokes.push(copy dots))
-    }
+    if @gesture?.pointer == event.id and @gesture.take() is some(held) { add_stroke(held.dots) }
   }
 
   fn scene() -> Scene {
@@ -87,15 +107,11 @@ view Tools() {
     }
   </p>
   <div class="tools">
-    <button class="ghost" disabled={not @history.can_undo()} on.click={@history.undo(edit @draft)}>
+    <button class="ghost" disabled={not @history.can_undo()} on.click={undo_stroke()}>
       <Icon name={icons.undo_2}/>
       "Undo stroke"
     </button>
-    <button
-      class="ghost"
-      disabled={@draft.strokes.is_empty()}
-      on.click={@history.change(edit @draft, it => it.strokes.clear())}
-    >
+    <button class="ghost" disabled={@draft.strokes.is_empty()} on.click={wipe()}>
       <Icon name={icons.eraser}/>
       "Wipe"
     </button>

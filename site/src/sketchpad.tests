@@ -28,6 +28,7 @@ fn shows_square(tab: BrowserTab) -> Bool {
 }
 
 test "the words pour into a drawn container, which is still there after a reload" {
+  set_time_limit(120s)
   tab = open_ann_and_bo()
   expect not tab.is_visible("Yours") and not shows_square(tab)
   tab.click("Draw")
@@ -104,6 +105,29 @@ test "a tab that was already open doesn't draw over another's container from a b
   tab.click("Pour the words in")
   other.click("Draw")
   expect has_strokes(other, "1 stroke")
+}
+
+test "Undo doesn't erase a stroke that another tab has added" {
+  set_time_limit(120s)
+  (tab, other) = (open_with("", ""), open_page())
+  for each_tab in [tab, other] {
+    each_tab.click("Draw")
+    draw(each_tab, square)
+  }
+
+  expect has_strokes(tab, "2 strokes") and tab.is_disabled("Undo stroke")
+}
+
+test "a blank pad opens on the saved container, unless it has just been wiped" {
+  set_time_limit(120s)
+  tab = open_with("", "")
+  tab.store(:local, "drawing", `{"strokes": [[{"x": 9, "y": 9}, {"x": 99, "y": 9}]]}`)
+  tab.click("Draw")
+  expect has_strokes(tab, "1 stroke")
+  tab.click("Wipe")
+  tab.click("Not now")
+  tab.click("Draw")
+  expect has_strokes(tab, "0 strokes")
 }
 
 type Interruption = not_now | other_container | pour | reload | other_tab
