@@ -157,6 +157,28 @@ test "whatever two things come between strokes, the pad has every stroke that wa
   }
 }
 
+fn press_keys(tab: BrowserTab, presses: [(Str, Int)]) {
+  for (name, times) in presses {
+    for _ in 0..times { tab.press(name) }
+  }
+}
+
+test "a container can be drawn and poured into with the keyboard alone" {
+  set_time_limit(120s)
+  tab = open_with("sea", "gull")
+  tab.press_in("Draw", "enter")
+  press_keys(tab, [("tab", 1), ("space", 1), ("left", 30), ("space", 1), ("up", 25), ("space", 1)])
+  press_keys(tab, [("right", 24), ("enter", 1)])
+  expect has_strokes(tab, "1 stroke")
+
+  // Tabbing away ends a stroke too.
+  press_keys(tab, [("space", 1), ("right", 5), ("space", 1), ("tab", 1)])
+  expect has_strokes(tab, "2 strokes")
+  tab.press_in("Pour the words in", "enter")
+  settle()
+  expect shows_square(tab) and tab.is_visible("All 2 words fit.")
+}
+
 test "an interrupted touch leaves no stroke, and a second finger doesn't join in" {
   tab = open_blank_tab()
   tab.add_touch_screen()

@@ -68,6 +68,27 @@ test "a click outside the container lets go of the word" {
   expect featured(tab) == "bread"
 }
 
+test "a word that's picked with the keyboard is shown, wherever the mouse rests" {
+  set_time_limit(120s)
+  tab = open_with("sea sea gull tide", "sea gull")
+
+  // The table is in sight too, so picking from it doesn't scroll the picture from under the mouse.
+  tab.resize(1280, 2000)
+  find_in_picture(tab, "gull")
+  tab.press_in("tide", "enter")
+  expect featured(tab) == "tide"
+}
+
+test "the keyboard can let go of a word" {
+  set_time_limit(120s)
+  tab = open_ann_and_bo()
+  tab.press_in("gull", "enter")
+  tab.press("tab")
+  expect featured(tab) == "gull" and tab.is_focused("Let go")
+  tab.press("enter")
+  expect featured(tab) == "bread" and not tab.is_visible("Let go")
+}
+
 test "a word can be set aside and put back, which changes no other word's rate" {
   set_time_limit(120s)
   tab = open_ann_and_bo()
