@@ -89,6 +89,40 @@ test "the keyboard can let go of a word" {
   expect featured(tab) == "bread" and not tab.is_visible("Let go")
 }
 
+// Only the first two use the mouse.
+type Move = point | point_away | pick | let_go | visit_pad
+
+test "after any two moves of the mouse and the keyboard, the card has the word that was meant" {
+  set_time_limit(180s)
+  tab = open_with("sea sea gull tide", "sea gull")
+  tab.resize(1280, 2000)
+  var kept = "sea"
+  for move in Move.all.flat_map(first => Move.all.flat_map(second => [first, second])) {
+    match move {
+      :point => {
+        tab.hover(css("h1"))
+        find_in_picture(tab, "gull")
+      }
+      :point_away => tab.hover(css("h1"))
+      :pick => {
+        tab.press_in("tide", "enter")
+        kept = "tide"
+      }
+      :let_go => {
+        tab.press_in("tide", "enter")
+        tab.press_in("Let go", "enter")
+        kept = "sea"
+      }
+      :visit_pad => {
+        tab.press_in("Draw", "enter")
+        tab.press_in("Not now", "enter")
+      }
+    }
+
+    expect (move, featured(tab)) == (move, if move == :point { "gull" } else { kept })
+  }
+}
+
 test "a word can be set aside and put back, which changes no other word's rate" {
   set_time_limit(120s)
   tab = open_ann_and_bo()
