@@ -6,6 +6,7 @@ import ./keepsake
 import ./scene { Scene, Vessel }
 import ./sketch { Dot, Sketch, extend_stroke, open_stroke }
 import ./surface { Surface, point_of }
+import ./word_card
 
 pub var is_open = false
 
@@ -18,6 +19,9 @@ live draft = @saved_draft.value
 pub fn open() {
   if @draft.strokes.is_empty() and not @history.can_undo() { @saved_draft.set(keepsake.drawing) }
   @is_open = true
+
+  // The picture goes, so it won't hear the pointer leave.
+  word_card.point_at(none)
 }
 
 pub fn close() { @is_open = false }

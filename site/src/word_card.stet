@@ -11,7 +11,9 @@ var pointed_at: Text? = none
 // The word to light up in the picture.
 pub live singled_out = if @pointed_at is none { @chosen } else { @pointed_at }
 
-pub fn choose(word: Text?) { @chosen = word }
+// A mouse that's resting on the picture mustn't outrank a choice that's made with the keyboard.
+pub fn choose(word: Text?) { (@chosen, @pointed_at) = (word, none) }
+
 pub fn point_at(word: Text?) { @pointed_at = word }
 
 // For a word that's picked further down the page.
@@ -34,7 +36,11 @@ pub view WordCard() {
       </header>
       for side in Side.all { <Usage ranked={ranked} side={side}/> }
       <footer>
-        <small>"Pick any word in the picture."</small>
+        if @chosen == ranked.word {
+          <button class="ghost small" on.click={choose(none)}>"Let go"</button>
+        } else {
+          <small>"Pick any word in the picture."</small>
+        }
         <button class="ghost small" on.click={keepsake.set_aside(ranked.word)}>"Set aside"</button>
       </footer>
     </section>
