@@ -115,6 +115,30 @@ aside > section, .lists > section {
   touch-action: none;
 }
 
+/* The keyboard's pen and its instructions only show while the keyboard is in use. */
+.pad { border-radius: 14px }
+.pad:not(:focus-visible) :is(.pen, #pen-keys) { display: none }
+.pen, #pen-keys { position: absolute; pointer-events: none }
+
+.pen {
+  width: 0.9rem;
+  height: 0.9rem;
+  border: 2px solid var(--night);
+  border-radius: 50%;
+  background: var(--gilt);
+  translate: -50% -50%;
+}
+
+#pen-keys {
+  inset: 0.4rem 0.4rem auto;
+  width: fit-content;
+  margin-inline: auto;
+  padding: 0.1rem 0.7rem;
+  border-radius: 1rem;
+  background: var(--paper);
+  font-size: 0.85rem;
+}
+
 .invitation {
   position: absolute;
   inset: 0;

@@ -13,11 +13,15 @@ pub Sketch is Json
 const least_step = 6.0
 const least_area = 2500.0
 
-fn Dot.point(self) -> Point { Point { x: F64(@x), y: F64(@y) } }
+pub fn Dot.point(self) -> Point { Point { x: F64(@x), y: F64(@y) } }
+
+pub fn Dot.nearest(point: Point) -> Dot {
+  Dot { x: point.x.round().to_int_clamped(4, 996), y: point.y.round().to_int_clamped(4, 756) }
+}
 
 // Adds the pointer's position to a stroke, unless it has hardly moved.
 pub fn extend_stroke(edit dots: List<Dot>, point: Point) {
-  dot = Dot { x: point.x.round().to_int_clamped(4, 996), y: point.y.round().to_int_clamped(4, 756) }
+  dot = Dot.nearest(point)
   if dots.last() is some(last) and (dot.point() - last.point()).length() < least_step { return }
   dots.push(dot)
 }

@@ -2,6 +2,7 @@
 import icons { Icon }
 import storage
 import extra/undo
+import ./geometry { Point, picture_center, picture_height, picture_width }
 import ./keepsake
 import ./scene { Scene, Vessel }
 import ./sketch { Dot, Sketch, extend_stroke, open_stroke }
@@ -56,8 +57,23 @@ fn pour_in() {
 // Only the pointer that began a stroke can go on with it.
 data Gesture { pointer: Int, dots: List<Dot> = [] }
 
+const pen_step = 15.0
+
+table heading_for(key_name: Str) -> Point? {
+  "ArrowLeft"  => Point { x: -1.0 }
+  "ArrowRight" => Point { x: 1.0 }
+  "ArrowUp"    => Point { y: -1.0 }
+  "ArrowDown"  => Point { y: 1.0 }
+  else         => none
+}
+
 pub view Sketchpad() {
   var gesture: Gesture? = none
+
+  // The keyboard steers a pen, and draws straight from corner to corner.
+  var pen = picture_center
+  var corners = List<Dot>()
+
   live finished = @draft.silhouette()
 
   fn begin(event: PointerEvent) {
@@ -76,13 +92,44 @@ pub view Sketchpad() {
     if @gesture?.pointer == event.id and @gesture.take() is some(held) { add_stroke(held.dots) }
   }
 
+  fn steer(event: KeyEvent) {
+    if event.ctrl or event.alt or event.meta { return }
+    match event.key {
+      " " => extend_stroke(edit @corners, @pen)
+      "Enter" => lift_pen()
+      else => @pen = Dot.nearest(@pen + (heading_for(event.key) else return) * pen_step).point()
+    }
+
+    event.prevent_default()
+  }
+
+  fn pen_stroke() -> List<Dot> {
+    var dots = copy @corners
+    if not dots.is_empty() { extend_stroke(edit dots, @pen) }
+    dots
+  }
+
+  fn lift_pen() {
+    add_stroke(pen_stroke())
+    @corners.clear()
+  }
+
   fn scene() -> Scene {
     var silhouette = copy @finished
     if @gesture is some(held) { silhouette.strokes.push(open_stroke(held.dots)) }
+    silhouette.strokes.push(open_stroke(pen_stroke()))
     Scene { vessels: [Vessel { silhouette }], sprites: [] }
   }
 
-  <div class="stage pad">
+  <div
+    class="stage pad"
+    role="application"
+    aria-label="Pen"
+    aria-describedby="pen-keys"
+    tabindex="0"
+    on.keydown={steer(event)}
+    on.blur={lift_pen()}
+  >
     <Surface
       scene={scene()}
       aria-label="Drawing pad, with {@draft.strokes.size.with_noun("stroke", "strokes")}"
@@ -91,9 +138,15 @@ pub view Sketchpad() {
       on.pointerup={finish(event)}
       on.pointercancel={if @gesture?.pointer == event.id { @gesture = none }}
     />
-    if @draft.strokes.is_empty() and @gesture is none {
+    if @draft.strokes.is_empty() and @gesture is none and @corners.is_empty() {
       <p class="invitation">"Draw a big outline here"</p>
     }
+    <span
+      class="pen"
+      style.left="{100.0 * @pen.x / picture_width}%"
+      style.top="{100.0 * @pen.y / picture_height}%"
+    ></span>
+    <p id="pen-keys">"The arrows move the pen, Space marks a corner, and Enter ends the stroke."</p>
   </div>
   <Tools/>
 }
