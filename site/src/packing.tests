@@ -107,6 +107,16 @@ test "a word that's too long to fit is left out, and doesn't shrink the rest" {
   expect placed.all(word => word.word != "3") and placed[0].size > 100.0
 }
 
+fn box_of(width: Int, height: Int) -> Silhouette {
+  Silhouette.from_paths(["M 0 0 L {width} 0 L {width} {height} L 0 {height} Z"])
+}
+
+test "in a small container, an ordinary word that can't fit doesn't make the rest all one size" {
+  pieces = [piece_of(0, 2, 0.5), piece_of(1, 18, 0.5), piece_of(2, 2, 0.5)]
+  placed = expect_rules_kept(box_of(90, 90), pieces)
+  expect placed.map(word => word.word) == ["0", "2"] and placed[0].size > 1.5 * placed[1].size
+}
+
 test "nothing is placed without words or without room" {
   expect pack(Room.inside(shapes.cat), []).is_empty()
   expect pack(Room.inside(Silhouette { strokes: [] }), pieces_of(5)).is_empty()
