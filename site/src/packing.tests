@@ -117,6 +117,24 @@ test "in a small container, an ordinary word that can't fit doesn't make the res
   expect placed.map(word => word.word) == ["0", "2"] and placed[0].size > 1.5 * placed[1].size
 }
 
+// The misfit is longer than the box from corner to corner, even at the smallest size.
+test "a word that could never fit changes nothing for the others" (
+  width: u8,
+  height: u8,
+  lengths: List<u8>,
+  place: u8,
+) {
+  set_time_limit(120s)
+  (across, down) = (30 + Int(width) / 2, 30 + Int(height) / 2)
+  letters = (F64(across * across + down * down).sqrt() / 5.0).to_int_clamped()
+  pieces = List.filled_by(lengths.size, rank => piece_of(rank, Int(lengths[rank]) % 6 + 1, 0.5))
+  rank = Int(place) % (pieces.size + 1)
+  var with_misfit = copy pieces
+  with_misfit.insert(rank, Piece { ..piece_of(rank, letters, 0.5), word: "misfit" })
+  room = Room.inside(box_of(across, down))
+  expect pack(room, with_misfit) == pack(room, pieces)
+}
+
 test "nothing is placed without words or without room" {
   expect pack(Room.inside(shapes.cat), []).is_empty()
   expect pack(Room.inside(Silhouette { strokes: [] }), pieces_of(5)).is_empty()
