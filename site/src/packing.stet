@@ -11,8 +11,9 @@ const leading_words = 40
 // Words over this size stay level if they can, since they're the ones that people read.
 const headline_size = 30.0
 
-// In font sizes. It's about twenty letters.
-const ordinary_width = 10.0
+// Nearly every word fits an empty room at one of this many spots, which spares a search of them
+// all.
+const sampled_spots = 8
 
 // Whether the word is one of the pieces, at the size for its weight, and has the cells that its own
 // ink covers at that size and turn.
@@ -42,7 +43,8 @@ pub fn pack(room: Room, pieces: [Piece]) -> List<Placed> {
 
   spots = spots_in(room)
   if spots.is_empty() { return [] }
-  hopeful = pieces.filter(piece => not is_hopeless(room, spots, piece))
+  (empty, mixed) = (Board(room), shuffled(spots))
+  hopeful = pieces.filter(piece => not is_hopeless(empty, mixed, piece))
   var scale = scale_to_fill(hopeful, room.area())
   loop {
     if pack_at(scale, room, spots, hopeful) is some(board) { return board.words }
@@ -92,10 +94,11 @@ fn find_place(board: Board, spots: [Spot], home: Spot, piece: Piece, size: F64) 
   none
 }
 
-// A word that's too long for the empty room at any size shouldn't shrink all the others.
-fn is_hopeless(room: Room, spots: [Spot], piece: Piece) -> Bool {
-  piece.ink.bounds.width() > ordinary_width
-    and find_place(Board(room), spots, spots[0], piece, smallest_size) is none
+// A word that's too large for the empty room at any size shouldn't shrink all the others.
+fn is_hopeless(empty: Board, spots: [Spot], piece: Piece) -> Bool {
+  sample = spots[..min(spots.size, sampled_spots)]
+  find_place(empty, sample, spots[0], piece, smallest_size) is none
+    and find_place(empty, spots, spots[0], piece, smallest_size) is none
 }
 
 // In a random order, the search soon finds a spot that's near enough to rule out most others.
