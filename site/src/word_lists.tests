@@ -41,6 +41,17 @@ test "of more words than any container holds, each is either in the picture or l
   expect tab.texts(css(".caption")) == ["{1000 - listed.size} words fit, and {listed.size} didn't."]
 }
 
+test "however many words there are, they aren't listed while the container has plenty of room" {
+  set_time_limit(180s)
+  numbers = List.filled_by(1000, i => "{i}").join(" ")
+  tab = open_with("{"love ".repeat(200)}{numbers}", "")
+  corners = `{"x": 4, "y": 4}, {"x": 996, "y": 4}, {"x": 996, "y": 756}, {"x": 4, "y": 756}`
+  tab.store(:local, "drawing", "\{\"strokes\": [[{corners}]]}")
+  tab.click("Yours")
+  settle()
+  expect tab.texts(css(".caption")) == ["All 1,001 words fit."]
+}
+
 test "the caption says why the container is empty" {
   tab = open_page()
   tab.click("Use your own")
