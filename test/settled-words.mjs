@@ -45,15 +45,18 @@ function judge(words, emphasis) {
   }))
 }
 
-function check(title, { painted, listed, caption, faults }, words, emphasis = 50) {
-  console.log(`${title}: ${caption}`)
+function check(title, { painted, listed, caption, faults, widestGap }, words, emphasis = 50) {
+  console.log(`${title}: ${caption} The widest gap is ${widestGap.toFixed()}.`)
   assert.deepEqual(faults, [])
   assert.ok(painted.length >= 100, "the container is full")
 
+  // That's over twice the height of a small word, and some of the listed ones are a letter or two.
+  assert.ok(widestGap < 36, "words are only listed once there's no bare patch")
+
   const truth = judge(words, emphasis)
   assert.deepEqual([...painted.map((it) => it.text), ...listed].sort(), [...truth.keys()].sort())
-  const leftOut = listed.length.toLocaleString("en")
-  assert.equal(caption, `${painted.length} words fit, and ${leftOut} didn't.`)
+  const [inside, leftOut] = [painted, listed].map((it) => it.length.toLocaleString("en"))
+  assert.equal(caption, `${inside} words fit, and ${leftOut} didn't.`)
 
   const weightOf = (word) => truth.get(word.text).weight
   const lightestFirst = painted.toSorted((a, b) => weightOf(a) - weightOf(b))
@@ -109,6 +112,14 @@ await withSite(process.env.SITE, async (open) => {
   await after(`spy.type("Second writer's text", "")`)
   const retyped = await after(`spy.type("First writer's text", ${JSON.stringify(textOf(loud, 0))})`)
   check("In capitals", retyped, loud, 100)
+
+  // A container holds far more words if each is one character.
+  const characters = Array.from({ length: 3000 }, (_, i) => ({
+    text: String.fromCodePoint(0x4e00 + i),
+    counts: [Math.ceil((1 + i % 5) * 200 / (i + 1)), Math.floor((i % 7) * 150 / (i + 1))],
+  }))
+  run = await open(prelude(characters))
+  check("In Chinese", await after(""), characters)
 
   run = await open(prelude(words, "spy.hidePixels()"))
   check("With pixels hidden", await after(""), words)

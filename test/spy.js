@@ -78,6 +78,31 @@ const spy = (() => {
     return [...faults]
   }
 
+  // The side of the largest square of the container that no word's box reaches into, in the
+  // picture's units.
+  function widestGapOf({ width, height }) {
+    const pen = copyOf(backdrop.canvas)
+    for (const { text, x, y, style, transform } of words) {
+      Object.assign(pen, style).setTransform(transform)
+      const size = pen.measureText(text)
+      const left = size.actualBoundingBoxLeft, ascent = size.actualBoundingBoxAscent
+      pen.fillRect(
+        x - left, y - ascent,
+        left + size.actualBoundingBoxRight, ascent + size.actualBoundingBoxDescent,
+      )
+    }
+
+    // Each pixel gets the side of the largest bare square that ends there.
+    const pixels = pixelsOf(pen), sides = new Uint16Array(width * height)
+    let widest = 0
+    for (let at = width + 1; at < sides.length; at++) {
+      if (!night.every((it, i) => pixels[4 * at + i] === it)) continue
+      sides[at] = 1 + Math.min(sides[at - 1], sides[at - width], sides[at - width - 1])
+      widest = Math.max(widest, sides[at])
+    }
+    return widest * 1000 / width
+  }
+
   async function until(condition) {
     const deadline = performance.now() + 120_000
     while (!condition()) {
@@ -107,6 +132,7 @@ const spy = (() => {
         listed: texts("#left-out li"),
         caption: texts(".caption")[0],
         faults: faultsOf(canvas()),
+        widestGap: widestGapOf(canvas()),
       }
     },
 
