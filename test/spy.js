@@ -9,6 +9,9 @@ const spy = (() => {
   const night = [0x22, 0x1d, 0x3a, 0xff]
   const faintestInk = 16
 
+  // Each end of a word is kept clear on purpose, by this much at the font's size of 48.
+  const airBeside = 3.4
+
   // The latest frame: its words, and the canvas as it was before the first of them.
   let words = [], backdrop
 
@@ -87,8 +90,8 @@ const spy = (() => {
       const size = pen.measureText(text)
       const left = size.actualBoundingBoxLeft, ascent = size.actualBoundingBoxAscent
       pen.fillRect(
-        x - left, y - ascent,
-        left + size.actualBoundingBoxRight, ascent + size.actualBoundingBoxDescent,
+        x - left - airBeside, y - ascent,
+        left + size.actualBoundingBoxRight + 2 * airBeside, ascent + size.actualBoundingBoxDescent,
       )
     }
 

@@ -4,10 +4,13 @@ import ./ink { Ink }
 import ./keepsake
 import ./lettering { Ruler }
 import ./packing { pack }
-import ./picture { Picture, most_words, pieces_for }
+import ./picture { Picture, pieces_for }
 import ./ranking { Ranked }
 import ./room { Room }
 import ./silhouette { Silhouette }
+
+// Each word takes about a millisecond to try, and this many fill most containers.
+const words_at_first = 800
 
 // It's none until the first one is ready.
 pub var picture: Picture? = none
@@ -32,11 +35,25 @@ action catch_up() {
   while @is_out_of_date {
     @is_out_of_date = false
     (words, silhouette) = (copy keepsake.words, copy keepsake.silhouette)
-    @picture = await arrange(words, silhouette)
+    @picture = await fill(words, silhouette)
   }
 }
 
-fn arrange(words: List<Ranked>, silhouette: Silhouette) -> Picture {
+// Tries more and more of the words, until the container is full or the picture is out of date.
+fn fill(words: List<Ranked>, silhouette: Silhouette) -> Picture {
+  var count = min(words.size, words_at_first)
+  loop {
+    packed = await arrange(words, count, silhouette)
+    if count == words.size or @is_out_of_date or not packed.has_room_to_spare(words[..count]) {
+      return packed
+    }
+
+    count = min(words.size, 2 * count)
+  }
+}
+
+// Tries the first `count` words, and lists the rest.
+fn arrange(words: List<Ranked>, count: Int, silhouette: Silhouette) -> Picture {
   // accounting.stet proves this of the steps below, but a proof can't follow them into the worker.
   tested claim is_permutation(
     result.sprites.map(sprite => sprite.word) + result.left_out.map(ranked => ranked.word),
@@ -44,7 +61,7 @@ fn arrange(words: List<Ranked>, silhouette: Silhouette) -> Picture {
   )
 
   var inks = List<Ink>()
-  for ranked in words[..min(words.size, most_words)] { inks.push(@ruler.ink_of(ranked.spelling)) }
+  for ranked in words[..count] { inks.push(@ruler.ink_of(ranked.spelling)) }
   pieces = pieces_for(words, inks)
   in_worker = await worker.run(() => pack(Room.inside(silhouette), pieces))
   Picture.of(silhouette, words, inks, in_worker else pack(Room.inside(silhouette), pieces))

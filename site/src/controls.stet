@@ -65,7 +65,7 @@ pub view Caption() {
         <a href="#left-out">"{outside.with_commas()} didn't"</a>
         "."
       } else if inside > 1 {
-        "All {inside} words fit."
+        "All {inside.with_commas()} words fit."
       } else if inside == 1 {
         "The one word fits."
       } else if writers.vocabulary.terms.is_empty() {

@@ -8,9 +8,6 @@ import ./room { cell_center, turn_angle }
 import ./silhouette { Silhouette }
 import ./sizing { Piece }
 
-// No container holds more words than this at a size that can be read, so the rest aren't tried.
-pub const most_words = 800
-
 // Where a word's middle is, and how it's written.
 pub data Pose { position: Point, size: F64, angle: F64, opacity: F64 = 1.0 }
 
@@ -32,6 +29,13 @@ pub fn Sprite.posed(self, pose: Pose) -> Sprite { Sprite { ..self, pose } }
 
 // The heaviest words come first.
 pub data Picture { silhouette: Silhouette, sprites: List<Sprite> = [], left_out: List<Ranked> = [] }
+
+// Whether most of the lightest quarter of the words that were tried found a place.
+pub fn Picture.has_room_to_spare(self, tried: [Ranked]) -> Bool {
+  settled = Set.of(@sprites.map(sprite => sprite.word))
+  lightest = tried[tried.size * 3 / 4..]
+  2 * lightest.count(ranked => settled.has(ranked.word)) > lightest.size
+}
 
 // `inks` has the ink of each of the first words.
 pub fn pieces_for(words: [Ranked], inks: [Ink]) -> List<Piece> {

@@ -21,7 +21,7 @@ pub view LeftOut() {
     <section id="left-out" aria-labelledby="left-out-title">
       <h2 id="left-out-title">"Words that didn't fit"</h2>
       <p class="muted">
-        "The picture had no room for these. The ones that would be largest come first."
+        "No place was found for these. The ones that would be largest come first."
       </p>
       <ul class="chips">
         for ranked in @words[..@shown] {
