@@ -1,4 +1,11 @@
 import math { pi }
+import ./board { Placed }
+import ./geometry { Bounds }
+import ./ink { Ink }
+import ./ranking { Ranked, rank }
+import ./shapes
+import ./spelling { mentions }
+import ./vocabulary { tally }
 
 fn sprite_at(word: Text, x: F64, size: F64, angle: F64) -> Sprite {
   pose = Pose { position: Point { x, y: 100.0 }, size, angle }
@@ -28,6 +35,28 @@ test "a point picks the word that's drawn there" {
   expect three_words().word_at(Point { x: 405.0, y: 100.0 }) == "large"
   expect three_words().word_at(Point { x: 650.0, y: 150.0 }) == "sloping"
   expect three_words().word_at(Point { x: 650.0, y: 50.0 }) is none
+}
+
+fn ranked_from(text: Str) -> List<Ranked> { rank(tally(mentions(text), []), 50, Set<Text>()) }
+
+// Some short letters, and then a tall one.
+fn ink_of(letters: Int) -> Ink {
+  width = 50.0 * F64(letters)
+  boxes = [
+    Bounds { left: 0.0, top: 40.0, right: width, bottom: 100.0 },
+    Bounds { left: width, top: 0.0, right: width + 50.0, bottom: 100.0 },
+  ]
+  Ink.from_boxes(boxes, Point {}, 100.0)
+}
+
+// "rain" sits on the short letters of "read", and so within its box.
+test "a point on a word's letters picks it, even within the box of a lighter word" {
+  placed = [
+    Placed { word: "rain", size: 40.0, turn: 0, column: 85, row: 86, footprint: [] },
+    Placed { word: "read", size: 40.0, turn: 0, column: 100, row: 100, footprint: [] },
+  ]
+  picture = Picture.of(shapes.heart, ranked_from("rain rain read"), [ink_of(3), ink_of(4)], placed)
+  expect Scene.still(picture).word_at(Point { x: 170.0, y: 188.0 }) == "rain"
 }
 
 test "singling out a word dims the rest, unless it isn't in the picture" {
