@@ -2,7 +2,10 @@ import math { pi }
 import ./board { Placed }
 import ./geometry { Bounds }
 import ./ink { Ink }
+import ./packing { pack }
+import ./picture { pieces_for }
 import ./ranking { Ranked, rank }
+import ./room { Room }
 import ./shapes
 import ./spelling { mentions }
 import ./vocabulary { tally }
@@ -57,6 +60,28 @@ test "a point on a word's letters picks it, even within the box of a lighter wor
   ]
   picture = Picture.of(shapes.heart, ranked_from("rain rain read"), [ink_of(3), ink_of(4)], placed)
   expect Scene.still(picture).word_at(Point { x: 170.0, y: 188.0 }) == "rain"
+}
+
+test "in a packed picture, every corner of every word's ink picks that word" {
+  set_time_limit(120s)
+  silhouette = each(shapes.cat, shapes.teapot, shapes.heart, shapes.whale)
+  words = ranked_from(List.filled_by(300, i => "w{i} ".repeat(1 + 40 / (i + 1))).join(""))
+  inks = List.filled_by(words.size, i => ink_of(1 + i * 7 % 6))
+  placed = pack(Room.inside(silhouette), pieces_for(words, inks))
+  scene = Scene.still(Picture.of(silhouette, words, inks, placed))
+  expect scene.sprites.size > 100
+  for i, ranked in words {
+    pose = scene.sprites.first_where(sprite => sprite.word == ranked.word)?.pose else continue
+    for box in inks[i].boxes {
+      for x in [box.left, box.right] {
+        for y in [box.top, box.bottom] {
+          within = Point { x, y }.toward(box.center(), 0.01)
+          expect scene.word_at(pose.position + (within * pose.size).rotated(pose.angle))
+            == ranked.word
+        }
+      }
+    }
+  }
 }
 
 test "singling out a word dims the rest, unless it isn't in the picture" {
