@@ -84,13 +84,14 @@ fn paint_sprite(pen: CanvasRenderingContext2D, sprite: Sprite) {
   if sprite.lift > 0.0 { paint_drop(pen, sprite) }
   pen.global_alpha = pose.opacity
   pen.fill_style = color_of(sprite.leaning)
-  pen.fill_text(sprite.spelling, sprite.start.x * font_size, sprite.start.y * font_size)
+  pen.fill_text(sprite.spelling, sprite.ink.start.x * font_size, sprite.ink.start.y * font_size)
   pen.restore()
 }
 
 // The words are pale, so outside a container each one travels in a drop of the dark ink.
 fn paint_drop(pen: CanvasRenderingContext2D, sprite: Sprite) {
-  (width, height) = ((sprite.extent.x + 0.6) * font_size, (sprite.extent.y + 0.36) * font_size)
+  bounds = sprite.ink.bounds
+  (width, height) = ((bounds.width() + 0.6) * font_size, (bounds.height() + 0.36) * font_size)
   pen.global_alpha = min(sprite.lift * 2.0, 1.0) * sprite.pose.opacity
   pen.fill_style = night
   pen.begin_path()

@@ -11,15 +11,13 @@ import ./sizing { Piece }
 // Where a word's middle is, and how it's written.
 pub data Pose { position: Point, size: F64, angle: F64, opacity: F64 = 1.0 }
 
-// A word to paint. `start` is where its baseline begins and `extent` is its width and height, both
-// for a font size of 1. `lift` rises from 0 to 1 as it leaves its place, and a marked word is
-// ringed and painted above the rest.
+// A word to paint. Its ink is frozen, so that each frame shares it. `lift` rises from 0 to 1 as it
+// leaves its place, and a marked word is ringed and painted above the rest.
 pub data Sprite {
   word: Text,
   spelling: Text,
   leaning: Leaning,
-  start: Point,
-  extent: Point,
+  ink: Frozen<Ink>,
   pose: Pose,
   lift: F64 = 0.0,
   is_marked: Bool = false,
@@ -68,7 +66,7 @@ spec fn is_written_as(sprite: Sprite, ranked: Ranked, ink: Ink) -> Bool {
   sprite.word == ranked.word
     and sprite.spelling == ranked.spelling
     and sprite.leaning == ranked.rates.leaning()
-    and identical(sprite.start, ink.start)
+    and identical(sprite.ink.start, ink.start)
 }
 
 pub fn Picture.of(
@@ -96,8 +94,7 @@ fn sprite_for(placed: Placed, ranked: Ranked, ink: Ink) -> Sprite {
     word: placed.word,
     spelling: ranked.spelling,
     leaning: ranked.rates.leaning(),
-    start: ink.start,
-    extent: Point { x: ink.bounds.width(), y: ink.bounds.height() },
+    ink: Frozen.of(ink),
     pose: Pose {
       position: cell_center(placed.column, placed.row),
       size: placed.size,

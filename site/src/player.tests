@@ -1,4 +1,5 @@
 import ./geometry { Bounds, Point, picture_height, picture_width }
+import ./ink { Ink }
 import ./picture { Pose }
 import ./pour { followed_words }
 import ./shapes
@@ -6,12 +7,12 @@ import ./silhouette { Silhouette }
 
 // Words named by their rank, at places that depend on `shift`.
 fn picture_of(silhouette: Silhouette, count: Size, shift: Int) -> Picture {
+  ink = Ink.from_boxes([Bounds { left: 0.0, top: 0.0, right: 2.0, bottom: 0.7 }], Point {}, 1.0)
   sprites = List.filled_by(count, rank => Sprite {
     word: "{rank}",
     spelling: "{rank}",
     leaning: :shared,
-    start: Point {},
-    extent: Point { x: 2.0, y: 0.7 },
+    ink: Frozen.of(ink),
     pose: Pose {
       position: Point {
         x: F64(200 + (rank * 97 + shift) % 600),

@@ -1,5 +1,5 @@
 // One moment of the animation, ready to be painted.
-import ./geometry { Point, picture_center }
+import ./geometry { Bounds, Point, picture_center }
 import ./picture { Picture, Pose, Sprite }
 import ./silhouette { Silhouette }
 
@@ -29,22 +29,29 @@ pub fn Scene.still(picture: Picture) -> Scene {
   Scene { vessels: [Vessel { silhouette: picture.silhouette }], sprites: picture.sprites }
 }
 
-// A small word can lie within a large one's box, so the small ones get the first chance. A point in
-// a gap goes to a word beside it.
+// Words nestle within each other's bounds, so their ink gets the first chance. A point in a gap
+// goes to the smallest word beside it.
 pub fn Scene.word_at(self, point: Point) -> Text? {
+  for sprite in @sprites {
+    if is_near(sprite.pose, sprite.ink.boxes, point, 0.0) { return sprite.word }
+  }
+
   for slack in [0.0, 4.0, 12.0] {
-    if @sprites.last_where(sprite => is_near(sprite, point, slack)) is some(sprite) {
-      return sprite.word
+    for _, sprite in reverse @sprites {
+      if is_near(sprite.pose, [sprite.ink.bounds], point, slack) { return sprite.word }
     }
   }
 
   none
 }
 
-fn is_near(sprite: Sprite, point: Point, slack: F64) -> Bool {
-  offset = (point - sprite.pose.position).rotated(-sprite.pose.angle)
-  reach = sprite.extent * (sprite.pose.size / 2.0)
-  offset.x.abs() <= reach.x + slack and offset.y.abs() <= reach.y + slack
+// The boxes are those of a word's ink, and the point and the slack are in the picture's units.
+fn is_near(pose: Pose, boxes: [Bounds], point: Point, slack: F64) -> Bool {
+  offset = (point - pose.position).rotated(-pose.angle)
+  boxes.any(
+    box => box.left * pose.size - slack <= offset.x <= box.right * pose.size + slack
+      and box.top * pose.size - slack <= offset.y <= box.bottom * pose.size + slack
+  )
 }
 
 // Dims the other words. Enlarging or ringing this one would hide its neighbors.

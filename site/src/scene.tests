@@ -1,6 +1,5 @@
 import math { pi }
 import ./board { Placed }
-import ./geometry { Bounds }
 import ./ink { Ink }
 import ./packing { pack }
 import ./picture { pieces_for }
@@ -9,38 +8,6 @@ import ./room { Room }
 import ./shapes
 import ./spelling { mentions }
 import ./vocabulary { tally }
-
-fn sprite_at(word: Text, x: F64, size: F64, angle: F64) -> Sprite {
-  pose = Pose { position: Point { x, y: 100.0 }, size, angle }
-  Sprite {
-    word,
-    spelling: word,
-    leaning: :shared,
-    start: Point {},
-    extent: Point { x: 4.0, y: 1.0 },
-    pose,
-  }
-}
-
-// "tucked" lies within the box of "large", and "sloping" runs down to the right.
-fn three_words() -> Scene {
-  sprites: List<Sprite> = [
-    sprite_at("large", 200.0, 100.0, 0.0),
-    sprite_at("sloping", 600.0, 40.0, pi / 4.0),
-    sprite_at("tucked", 300.0, 10.0, 0.0),
-  ]
-  Scene { vessels: [], sprites }
-}
-
-test "a point picks the word that's drawn there" {
-  expect three_words().word_at(Point { x: 305.0, y: 100.0 }) == "tucked"
-  expect three_words().word_at(Point { x: 305.0, y: 108.0 }) == "large"
-  expect three_words().word_at(Point { x: 405.0, y: 100.0 }) == "large"
-  expect three_words().word_at(Point { x: 650.0, y: 150.0 }) == "sloping"
-  expect three_words().word_at(Point { x: 650.0, y: 50.0 }) is none
-}
-
-fn ranked_from(text: Str) -> List<Ranked> { rank(tally(mentions(text), []), 50, Set<Text>()) }
 
 // Some short letters, and then a tall one.
 fn ink_of(letters: Int) -> Ink {
@@ -51,6 +18,31 @@ fn ink_of(letters: Int) -> Ink {
   ]
   Ink.from_boxes(boxes, Point {}, 100.0)
 }
+
+fn sprite_at(word: Text, position: Point, size: F64, angle: F64) -> Sprite {
+  pose = Pose { position, size, angle }
+  Sprite { word, spelling: word, leaning: :shared, ink: Frozen.of(ink_of(7)), pose }
+}
+
+// "tucked" lies over the short letters of "large", and "sloping" runs down to the right.
+fn three_words() -> Scene {
+  sprites: List<Sprite> = [
+    sprite_at("large", Point { x: 200.0, y: 100.0 }, 100.0, 0.0),
+    sprite_at("sloping", Point { x: 600.0, y: 100.0 }, 40.0, pi / 4.0),
+    sprite_at("tucked", Point { x: 300.0, y: 70.0 }, 10.0, 0.0),
+  ]
+  Scene { vessels: [], sprites }
+}
+
+test "a point picks the word that's drawn there" {
+  expect three_words().word_at(Point { x: 305.0, y: 72.0 }) == "tucked"
+  expect three_words().word_at(Point { x: 305.0, y: 78.0 }) == "large"
+  expect three_words().word_at(Point { x: 405.0, y: 100.0 }) == "large"
+  expect three_words().word_at(Point { x: 650.0, y: 150.0 }) == "sloping"
+  expect three_words().word_at(Point { x: 650.0, y: 50.0 }) is none
+}
+
+fn ranked_from(text: Str) -> List<Ranked> { rank(tally(mentions(text), []), 50, Set<Text>()) }
 
 // "rain" sits on the short letters of "read", and so within its box.
 test "a point on a word's letters picks it, even within the box of a lighter word" {
