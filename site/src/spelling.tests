@@ -31,6 +31,14 @@ test "invisible marks and odd apostrophes don't make a new word" {
   expect words("don'\u{200e}t l’\u{2060}amour 1,\u{200e}000") == ["don't", "l'amour", "1,000"]
 }
 
+test "an acute accent that's typed for an apostrophe doesn't cut a word in two" {
+  expect words("don´t geht´s don′t don＇t") == ["don't", "geht's", "don't", "don't"]
+}
+
+test "a Turkish word is the same at the start of a sentence" {
+  expect words("İyi iyi I\u{307}yi") == ["iyi", "iyi", "iyi"]
+}
+
 test "marks stay with their letters, and ideographs stand alone" {
   expect words("नमस्ते दुनिया") == ["नमस्ते", "दुनिया"]
   expect words("我爱猫cat") == ["我", "爱", "猫", "cat"]
