@@ -81,7 +81,10 @@ type Role = letter | digit | ideograph | accent | invisible | apostrophe | in_nu
 
 // This goes by Unicode's categories, which the splitting doesn't use.
 fn role_of(character: Char) -> Role {
-  if character is '\'' | '’' | '‘' | 'ʼ' { return :apostrophe }
+  if unicode.nfkc("{character}") is "'" | "’" | "‘" | "‛" | "ʼ" | "′" or character == '´' {
+    return :apostrophe
+  }
+
   if character is '.' | ',' | ':' { return :in_numbers }
   if character == '\u{200b}' { return :gap }
   if unicode.is_default_ignorable(character) { return :invisible }
@@ -112,6 +115,15 @@ test "every character in Unicode joins or parts words as its category says" {
     counts: (Int, Int, Int) =
       (mentions(alone).size, mentions(in_letters).size, mentions(in_digits).size)
     expect (code, counts) == (code, words_around(role_of(character)))
+  }
+}
+
+test "every letter in Unicode makes the same word as its small form" {
+  set_time_limit(120s)
+  for code in 0..=0x10ffff {
+    character = Char.of(u32(code)) else continue
+    small = unicode.lower_char(character)
+    if small != character { expect words("{character}n") == words("{small}n") }
   }
 }
 
