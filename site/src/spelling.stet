@@ -19,7 +19,7 @@ fn kind_of(character: Char) -> Kind {
   match character {
     'a'..='z' | 'A'..='Z' => :letter
     '0'..='9' => :digit
-    '\'' | '’' | '‘' | 'ʼ' => :apostrophe
+    '\'' | '’' | '‘' | '‛' | 'ʼ' | '´' | '′' | '＇' => :apostrophe
     '.' | ',' | ':' => :separator
     else => if character < '\u{80}' { :gap } else { kind_beyond_ascii(character) }
   }
@@ -142,5 +142,6 @@ pub fn word_for(spelling: Str) -> Text {
     visible.push_char(if kind_of(character) == :apostrophe { '\'' } else { character })
   }
 
-  unicode.name_key(visible)
+  // Unicode folds the Turkish İ to an i with a second dot.
+  unicode.name_key(visible).replace("i\u{307}", "i")
 }
