@@ -62,6 +62,18 @@ test "the caption says why the container is empty" {
   expect tab.texts(css(".caption")) == ["Every word is being skipped."]
 }
 
+test "the caption doesn't say that pasted words are being skipped, while they're packed" {
+  tab = open_with("", "")
+  always(
+    () => not tab.is_visible("Every word is being skipped."),
+    () => {
+      tab.paste("First writer's text", bos_text)
+      settle()
+    },
+  )
+  expect tab.is_visible("All 3 words fit.")
+}
+
 test "showing all the words that didn't fit shows every one of thousands, the heaviest first" {
   set_time_limit(180s)
   words = List.filled_by(6000, i => "word{i.zero_pad(4)}")
