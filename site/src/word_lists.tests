@@ -1,4 +1,4 @@
-import test_tabs { css }
+import test_tabs { BrowserTab, css }
 import ./page_steps { bos_text, open_ann_and_bo, open_page, open_with, paste_text, settle }
 
 with test_tabs
@@ -72,6 +72,32 @@ test "the caption doesn't say that pasted words are being skipped, while they're
     },
   )
   expect tab.is_visible("All 3 words fit.")
+}
+
+fn is_caption_true(tab: BrowserTab) -> Bool {
+  has_text = tab.texts(css(".length")) != ["0 words", "0 words"]
+  has_rows = tab.count(css("tbody button.link")) > 0
+  match tab.texts(css(".caption"))[0] {
+    "Paste some writing to fill it." => not has_text
+    "Every word is being skipped." => has_text and not has_rows
+    else => true
+  }
+}
+
+test "at no moment between any two states does the caption give a false reason for being empty" {
+  set_time_limit(120s)
+  tab = open_with("", "")
+  texts: List<Text> = ["", "of the", "sea"]
+  always(
+    () => is_caption_true(tab),
+    () => {
+      for text in texts.flat_map(first => texts.flat_map(second => [first, second])) {
+        paste_text(tab, "First writer's text", text)
+        settle()
+      }
+    },
+  )
+  expect tab.is_visible("The one word fits.")
 }
 
 test "showing all the words that didn't fit shows every one of thousands, the heaviest first" {
