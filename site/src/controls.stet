@@ -68,6 +68,8 @@ pub view Caption() {
         "All {inside.with_commas()} words fit."
       } else if inside == 1 {
         "The one word fits."
+      } else if not keepsake.words.is_empty() {
+        "Finding room for the words…"
       } else if writers.vocabulary.terms.is_empty() {
         "Paste some writing to fill it."
       } else {
