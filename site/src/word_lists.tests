@@ -1,4 +1,4 @@
-import test_tabs { BrowserTab, css }
+import test_tabs { BrowserTab, css, role }
 import ./page_steps { bos_text, open_ann_and_bo, open_page, open_with, paste_text, settle }
 
 with test_tabs
@@ -16,6 +16,18 @@ test "the table has each word's counts, rates and owner" {
   ]
   expect tab.texts(css(".caption")) == ["All 7 words fit."]
   expect not tab.is_visible("Words that didn't fit")
+}
+
+test "the table keeps to one writer's words, whatever they're then called" {
+  set_time_limit(120s)
+  tab = open_ann_and_bo()
+  tab.click("Filter by Whose word")
+  tab.click(role(:checkbox, "Ann"))
+  tab.press("escape")
+  for name in ["Anna", "", "Bo", "Both"] {
+    tab.type("First writer's name", name)
+    expect tab.texts(css("tbody button")) == ["sea", "gull", "moon", "tide"]
+  }
 }
 
 test "a word that's too long for the container is listed" {
