@@ -5,7 +5,7 @@ import ./arranger
 import ./controls { owner_of }
 import ./keepsake
 import ./ranking { Ranked }
-import ./rates { per_thousand, show_rate }
+import ./rates { Leaning, per_thousand, show_rate }
 import ./vocabulary { Side }
 import ./word_card
 import ./writers
@@ -44,7 +44,7 @@ data Row {
   first_rate: F64,
   second_count: Int,
   second_rate: F64,
-  owner: Text,
+  leaning: Leaning,
 }
 
 Row is fields.Fields
@@ -57,7 +57,7 @@ fn row_for(ranked: Ranked) -> Row {
     first_rate: rate_of(ranked, :first),
     second_count: ranked.counts.second,
     second_rate: rate_of(ranked, :second),
-    owner: owner_of(ranked.rates.leaning()),
+    leaning: ranked.rates.leaning(),
   }
 }
 
@@ -66,13 +66,14 @@ fn rate_of(ranked: Ranked, side: Side) -> F64 {
 }
 
 fn columns_for(first: Str, second: Str) -> List<data_table.Column> {
+  owners = Leaning.all.map(it => data_table.FilterOption { value: it.name, label: owner_of(it) })
   [
     data_table.column("spelling", "Word"),
     data_table.column("first_count", "{first}, times", numeric: true, searchable: false),
     data_table.column("second_count", "{second}, times", numeric: true, searchable: false),
     data_table.column("first_rate", "{first}, per 1,000", numeric: true, searchable: false),
     data_table.column("second_rate", "{second}, per 1,000", numeric: true, searchable: false),
-    data_table.column("owner", "Whose word", filter: true, searchable: false),
+    data_table.column("leaning", "Whose word", options: owners, searchable: false),
   ]
 }
 
@@ -96,6 +97,7 @@ pub view WordTable() {
           </button>
           "first_rate" => "{show_rate(row.first_rate)}"
           "second_rate" => "{show_rate(row.second_rate)}"
+          "leaning" => "{owner_of(row.leaning)}"
           else => "{@table.cell_text(row, field)}"
         }
       }
