@@ -141,3 +141,11 @@ test "the card moves on when its word is edited away" {
   paste_text(tab, "First writer's text", "bread")
   expect featured(tab) == "bread"
 }
+
+test "a word that's set aside keeps its spelling" {
+  tab = open_with("Straße", "")
+  tab.click("Set aside")
+  expect tab.texts(css(".set-aside s")) == ["Straße"]
+  tab.click("Put back Straße")
+  expect featured(tab) == "Straße"
+}
