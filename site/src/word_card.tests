@@ -149,3 +149,14 @@ test "a word that's set aside keeps its spelling" {
   tab.click("Put back Straße")
   expect featured(tab) == "Straße"
 }
+
+test "wherever the page names a word, it's spelled as it was written" {
+  set_time_limit(120s)
+  written: List<Text> = ["Biscuit", "NASA", "οδός", "İzmir", "ﬁg", "o’clock", "cafe\u{301}"]
+  tab = open_with(written.join(" "), "")
+  for _ in written {
+    tab.click("Set aside")
+    named = tab.texts(css(".word-card h2, tbody button.link, .set-aside s"))
+    expect Set.of(named).size == written.size and named.all(word => written.has(word))
+  }
+}
