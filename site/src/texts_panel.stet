@@ -36,8 +36,10 @@ view SetAside() {
   <div class="set-aside" role="group" aria-label="Words set aside" tabindex="-1">
     <small>"Set aside:"</small>
     for word in keepsake.words_set_aside {
-      <button class="small" aria-label="Put back {word}" on.click={keepsake.put_back(word)}>
-        <s>{word}</s>
+      // The word may since have been edited out of the texts.
+      spelling = writers.vocabulary.terms.get(word)?.spelling else word
+      <button class="small" aria-label="Put back {spelling}" on.click={keepsake.put_back(word)}>
+        <s>{spelling}</s>
         <Icon name={icons.undo_2}/>
       </button>
     }
