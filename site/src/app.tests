@@ -97,7 +97,19 @@ test "files replace the sample, and then add up" {
   tab.add_file("photo.jpg", "image/jpeg", [255, 216, 255])
   tab.drop_files(css(".writer.first"), ["june.txt", "photo.jpg", "july.txt"])
   expect tab.value("First writer's text") == "sea\n\ngull"
-  expect tab.is_visible("photo.jpg isn't a plain text file.")
+  expect tab.is_visible("photo.jpg couldn't be read as UTF-8 text. Try pasting its words.")
+}
+
+test "a text file in an older encoding is refused with the true reason, and changes nothing" {
+  tab = open_ann_and_bo()
+  tab.add_file("latin.txt", "text/plain", [99, 97, 102, 233])
+  tab.add_file("wide.txt", "text/plain", [255, 254, 104, 0, 105, 0])
+  tab.drop_files(css(".writer.second"), ["latin.txt", "wide.txt"])
+  for name in ["latin.txt", "wide.txt"] {
+    expect tab.is_visible("{name} couldn't be read as UTF-8 text. Try pasting its words.")
+  }
+
+  expect tab.value("Second writer's text") == bos_text
 }
 
 test "the page goes on working when the browser has no room to save" {
