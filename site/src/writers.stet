@@ -114,7 +114,8 @@ pub action add_file(side: Side, file: File) {
   queue if running
 
   added = await Files.read_text(file) else {
-    toasts.show("{Files.name(file)} isn't a plain text file.", kind: :error)
+    name = Files.name(file)
+    toasts.show("{name} couldn't be read as UTF-8 text. Try pasting its words.", kind: :error)
     return
   }
 
