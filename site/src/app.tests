@@ -168,6 +168,16 @@ test "the page fits a phone" {
   expect not tab.overflows_horizontally(css("html"))
 }
 
+test "the page fits a phone with the longest names" {
+  set_time_limit(120s)
+  tab = open_ann_and_bo()
+  tab.resize(360, 740)
+  for name in ["margaret.featherstonehaugh@example.co.uk", "W".repeat(40), "W ".repeat(20)] {
+    tab.type("First writer's name", name)
+    expect not tab.overflows_horizontally(css("html"))
+  }
+}
+
 test "a second tab follows the first, and neither undoes the other's choice" {
   set_time_limit(120s)
   tab = open_ann_and_bo()

@@ -181,6 +181,22 @@ test "a picture that's saved before or during a pour, or with a word picked, is 
   expect saved_png(tab) == during and during == at_once
 }
 
+test "the longest names stay within the saved picture's margins" {
+  set_time_limit(120s)
+  tab = open_ann_and_bo()
+  for (first, second) in [("W".repeat(40), "M".repeat(40)), ("Ann", "‱".repeat(40))] {
+    tab.type("First writer's name", first)
+    tab.type("Second writer's name", second)
+    bitmap = read_png(saved_png(tab))
+    for y in picture_rows..bitmap.height {
+      for x in 0..140 {
+        expect paint_of(bitmap.color_at(x, y)) == :background
+        expect paint_of(bitmap.color_at(bitmap.width - 1 - x, y)) == :background
+      }
+    }
+  }
+}
+
 test "there's nothing to save until there are words" {
   expect open_with("", "").is_disabled("Save the picture")
 }
