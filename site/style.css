@@ -162,6 +162,7 @@ aside > section, .lists > section {
   margin: 0;
   padding: 0;
   font: bold 1.05rem var(--font-heading);
+  overflow-wrap: anywhere;
 
   li { display: flex; gap: 0.4rem; align-items: center; margin: 0; color: var(--deep) }
 }

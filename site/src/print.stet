@@ -12,10 +12,11 @@ import ./scene { Scene }
 import ./sketchpad
 import ./writers
 
-// The first three are in the picture's units.
+// The first four are in the picture's units.
 const margin = 60.0
 const title_height = 110.0
 const legend_spacing = 30.0
+const widest_name = 400.0
 const pixels_per_unit = 2.5
 
 pub view SaveButton() {
@@ -66,7 +67,8 @@ fn paint_legend(pen: CanvasRenderingContext2D) {
   pen.text_align = :left
   pen.stroke_style = night
   pen.line_width = 2
-  widths = Leaning.all.map(leaning => 21.0 + pen.measure_text(owner_of(leaning)).width)
+  widths =
+    Leaning.all.map(leaning => 21.0 + min(pen.measure_text(owner_of(leaning)).width, widest_name))
   var left = -(widths.sum() + 2.0 * legend_spacing) / 2.0
   for i, leaning in Leaning.all {
     pen.fill_style = color_of(leaning)
@@ -75,7 +77,7 @@ fn paint_legend(pen: CanvasRenderingContext2D) {
     pen.fill()
     pen.stroke()
     pen.fill_style = night
-    pen.fill_text(owner_of(leaning), left + 21.0, 104)
+    pen.fill_text(owner_of(leaning), left + 21.0, 104, widest_name)
     left += widths[i] + legend_spacing
   }
 }
