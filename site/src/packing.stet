@@ -11,8 +11,7 @@ const leading_words = 40
 // Words over this size stay level if they can, since they're the ones that people read.
 const headline_size = 30.0
 
-// Nearly every word fits an empty room at one of this many spots, which spares a search of them
-// all.
+// Nearly every word fits an empty room at one of this many spots, which spares a full search.
 const sampled_spots = 8
 
 // Whether the word is one of the pieces, at the size for its weight, and has the cells that its own

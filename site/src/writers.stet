@@ -10,9 +10,7 @@ pub data Writer { name: Text = "", text: Text = "" }
 pub Writer is Json
 
 // The page may write over a blank writer without asking.
-fn Writer.is_blank(self) -> Bool {
-  @name.is_blank() and @text.is_blank()
-}
+fn Writer.is_blank(self) -> Bool { @name.is_blank() and @text.is_blank() }
 
 // What Undo gives back, when a writer was `cleared` and the fields now hold `since`.
 fn restored(cleared: Writer, since: Writer, example: Writer) -> Writer {
@@ -21,6 +19,9 @@ fn restored(cleared: Writer, since: Writer, example: Writer) -> Writer {
   claim since == example or since.text.is_blank() or result.text.ends_with(since.text)
   claim since == example or since.name.is_blank() or result.name == since.name
   claim if since.is_blank() or since == example { result == cleared }
+
+  // The sample is never mixed into what they have written, where its words would be counted.
+  claim if cleared == example and not since.is_blank() { result == since }
 
   if since.is_blank() or since == example { return cleared }
   if cleared == example { return since }
