@@ -9,24 +9,44 @@ in Chromium.
     stet prove
     stet release        # writes the site to site/dist
 
+## Questions for the owner
+
+- **Should every word be tried?** Trying stops once the container is full (see below), so a short,
+  rare word can be listed though it might have squeezed in. Trying them all put about a tenth more
+  words in the cat, but adds a second for each thousand different words, on every change.
+- **Should one very long word shrink the rest?** The scale comes down until the 40 heaviest words
+  fit. So in a short text, a 70-letter "sooo…" leaves the cat nearly empty until it's set aside.
+  The alternative is to list it.
+- **Should a writer called Will or May be skipped?** Those are little words, so they are, unless
+  the box is unticked. The alternative is never to skip a writer's name.
+- **Should splitting and case depend on the language?** They don't. So Thai isn't split, "Maße" and
+  "Masse" are one word, and the Turkish "Işık" and "ışık" are two. The alternative is to ask for
+  each text's language.
+- **Do the texts need safer keeping?** "Clear both" can be undone for ten seconds, and a browser
+  that's killed can lose the last minute's changes. The alternatives are to keep the last cleared
+  texts, and to move what's saved to storage that outlasts a crash.
+
 ## Using it
 
-- It opens on some made-up letters. Press **Use your own**, and paste two texts or add text files.
+- It opens on some made-up letters. Press **Use your own**, and paste two texts or add UTF-8 text
+  files. Undoing a clear puts each text back in front of anything that was typed since.
 - Choose a cat, a teapot, a heart or a whale, and the words pour across. Or **Draw** a container.
-  Loops close themselves and hold words, and other strokes stay as lines, such as whiskers.
+  Loops close themselves and hold words, and other strokes stay as lines, such as whiskers. With
+  the keyboard, the arrows move a pen, Space marks a corner and Enter ends the stroke.
 - Move the slider between **What they share** and **Their favorites**.
 - Pick a word, in the picture or the table, to see its counts and where each writer first used it.
-  **Set aside** takes it out of the picture.
+  **Let go** undims the others, and **Set aside** takes it out of the picture.
 - **Save the picture** downloads a PNG that's 2,800 pixels wide.
 
-The texts, the drawing and the choices are kept in the browser, and are sent nowhere.
+The texts, the choices and each stroke of a drawing are kept in the browser, are the same in every
+tab, and are sent nowhere. A blank pad opens on the container that was last drawn and poured into.
 
 ## How it reads the texts
 
 - A word is a run of letters and digits. Case and invisible marks don't matter, and accents do.
   "Don't" and "1,000" are one word each, "well-known" is two, and "cat", "cats" and "cat's" are all
-  different. Each Chinese character counts as a word, but other scripts that have no spaces, such as
-  Thai, aren't split.
+  different. A curled quote, a prime or ´ serves as an apostrophe, but a backtick doesn't. Each
+  Chinese character counts as a word, but other scripts that have no spaces aren't split.
 - A word's rate is its count over the length of its text. That length includes skipped words. The
   list of little words that can be skipped is English only.
 - With the slider in the middle, a word's weight is the sum of its two rates. At the shared end it
@@ -36,7 +56,9 @@ The texts, the drawing and the choices are kept in the browser, and are sent now
 - A heavier word is never smaller, and no word is shrunk on its own to make it fit. The lightest
   all share a smallest size, so words of no weight still fill the gaps.
 - A word "didn't fit" if the search found no gap for it, at the places and angles that it tries.
-  Only the 800 heaviest are tried, and the rest are listed too.
+  The 800 heaviest are tried, and then twice as many for as long as most of the lightest quarter
+  find a place. The rest are listed too. A word that the empty container has no room for doesn't
+  shrink the others to make way for it.
 
 ## The rules, and how they're checked
 
@@ -67,7 +89,8 @@ writes one, and makes no extra call (`paint`).
 **Only tested.** That the page joins those steps up, since a proof can't follow them into the
 worker: `arrange` has a tested claim, which page tests check on each picture. That a word which is
 written can be seen, and that "Show all" lists every word, which is tried with over 7,000. That the
-search finds room at all, tail included, and misses no spot that it should try.
+search finds room at all, tail included, misses no spot that it should try, and leaves no bare patch
+while words are listed. A packing that placed no word would pass every proof.
 
 ### Displayed counts match the texts exactly
 
@@ -81,7 +104,7 @@ that very word (`vocabulary`). Ranking keeps the counts and the spelling, and ha
 **Only tested.** The rest of the splitting: what those four signs and the characters beyond ASCII
 do, and which spellings are the same word. Every character in Unicode is tried, and every text of up
 to five characters from a set of ten is compared with a plain model. The figures that the card and
-the table show are only tested too.
+the table show are only tested too, and so is which word a click picks.
 
 ### The longer text gains no advantage
 
@@ -90,8 +113,16 @@ and scales all the weights alike. Swapping the texts changes no weight. A word t
 rates is never called one writer's (`rates`). One scale sets every size in a picture (`packing`),
 and each word is marked with the owner that its rates give (`picture`).
 
-**Only tested.** That a heavier word is never smaller, that each owner's words are painted in their
-color, and that a repeated text gives the very same picture.
+**Only tested.** That sizes go by those weights, and a heavier word is never smaller. That each
+owner's words are painted in their color, and that a repeated text gives the very same picture.
+
+### Nothing that someone makes is lost
+
+**Proved.** What Undo works out for a writer has both the text that was cleared and any that was
+typed since, leaving aside the sample. It keeps a name that was typed since (`writers`).
+
+**Only tested.** That the button uses that answer, and that texts and strokes outlast a reload and
+a second tab.
 
 ### Where the proofs stop
 
