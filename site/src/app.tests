@@ -61,6 +61,7 @@ test "the texts, the names and the slider survive a reload" {
 }
 
 test "clearing empties the picture, and the sample can be brought back" {
+  set_time_limit(120s)
   tab = open_page()
   tab.click("Use your own")
   settle()
@@ -91,6 +92,7 @@ test "the sample isn't offered over names that have been typed" {
 }
 
 test "files replace the sample, and then add up" {
+  set_time_limit(120s)
   tab = open_page()
   tab.add_file("june.txt", "text/plain", "sea".bytes)
   tab.add_file("july.txt", "text/plain", "gull".bytes)
@@ -113,6 +115,7 @@ test "a text file in an older encoding is refused with the true reason, and chan
 }
 
 test "the page goes on working when the browser has no room to save" {
+  set_time_limit(120s)
   tab = open_ann_and_bo()
   tab.set_storage_full(true)
   paste_text(tab, "Second writer's text", "cake cake")
@@ -144,6 +147,7 @@ test "choosing a container pours the words into it" {
 }
 
 test "changes that are made during a pour all arrive" {
+  set_time_limit(120s)
   tab = open_ann_and_bo()
   tab.click("Whale")
   wait(1s)

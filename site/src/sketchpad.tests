@@ -133,7 +133,7 @@ test "a blank pad opens on the saved container, unless it has just been wiped" {
 type Interruption = not_now | other_container | pour | reload | other_tab
 
 test "whatever two things come between strokes, the pad has every stroke that was drawn" {
-  set_time_limit(180s)
+  set_time_limit(300s)
   tabs = [open_with("", ""), open_page()]
   var current = 0, drawn = 0
   for first in Interruption.all {

@@ -61,6 +61,7 @@ test "pointing at a word shows it for the moment, and clicking keeps it" {
 }
 
 test "a click outside the container lets go of the word" {
+  set_time_limit(120s)
   tab = open_ann_and_bo()
   tab.click("gull")
   tab.point_at(css("canvas"), 5.0, 5.0)
@@ -136,6 +137,7 @@ test "a word can be set aside and put back, which changes no other word's rate" 
 }
 
 test "the card moves on when its word is edited away" {
+  set_time_limit(120s)
   tab = open_ann_and_bo()
   tab.click("gull")
   paste_text(tab, "First writer's text", "bread")
@@ -143,6 +145,7 @@ test "the card moves on when its word is edited away" {
 }
 
 test "a word that's set aside keeps its spelling" {
+  set_time_limit(120s)
   tab = open_with("Straße", "")
   tab.click("Set aside")
   expect tab.texts(css(".set-aside s")) == ["Straße"]

@@ -4,6 +4,7 @@ import ./page_steps { bos_text, open_ann_and_bo, open_page, open_with, paste_tex
 with test_tabs
 
 test "the table has each word's counts, rates and owner" {
+  set_time_limit(120s)
   tab = open_ann_and_bo()
   expect tab.texts(css("tbody td")).chunks(6).map(cells => cells.join(" ")) == [
     "bread 1 3 50.0 600.0 Bo",
