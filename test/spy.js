@@ -121,9 +121,13 @@ const spy = (() => {
 
   return {
     // Makes a change, waits for the words to settle, and says what the page then shows.
-    async after(change) {
+    after(change) {
       const before = words
       change()
+      return this.settled(before)
+    },
+
+    async settled(before) {
       await until(() => words !== before && words.length > 0 && canvas().ariaBusy === "false")
       button("Show all")?.click()
       await until(() => !button("Show all"))

@@ -41,6 +41,25 @@ test "a word that's too long for the container is listed" {
   expect tab.is_visible("Words that didn't fit") and tab.texts(css("#left-out li")) == [endless]
 }
 
+test "a very long word is listed, and doesn't make short vows tiny so as to fit" {
+  set_time_limit(120s)
+  long_word = "S{"o".repeat(69)}"
+  anns_vows = """
+    I promise to love you, to laugh with you and to make the tea.
+    I promise to be patient when you are late. You are my home.
+    """
+  bos_vows = """
+    I vow to love you always, to dance in the kitchen and to carry the bags.
+    You are my best friend and my home.
+    """
+  tab = open_with("{anns_vows} {long_word}", bos_vows)
+  expect tab.texts(css(".caption")) == ["16 words fit, and 1 didn't."]
+  expect tab.texts(css("#left-out li")) == [long_word]
+  tab.type(css("input[type=search]"), "Sooo")
+  settle()
+  expect tab.texts(css("tbody td"))[..3] == [long_word, "1", "0"]
+}
+
 test "of more words than any container holds, each is either in the picture or listed" {
   set_time_limit(120s)
   tab = open_page()

@@ -1,0 +1,53 @@
+#!/usr/bin/env node
+// Notes the size of each word that the built site paints, with some very long words in the texts
+// and then with them set aside.
+import assert from "node:assert/strict"
+import { readFile } from "node:fs/promises"
+import { withSite } from "./chromium.mjs"
+
+const read = (path) => readFile(new URL(path, import.meta.url), "utf8")
+const spy = await read("spy.js")
+
+const vows = [
+  "I promise to love you, to laugh with you and to make the tea. " +
+    "I promise to be patient when you are late. You are my home.",
+  "I vow to love you always, to dance in the kitchen and to carry the bags. " +
+    "You are my best friend and my home.",
+]
+const nell = await read("../site/src/letters/nell.txt")
+const tomas = await read("../site/src/letters/tomas.txt")
+
+await withSite(process.env.SITE, async (open) => {
+  async function sizesFor([first, second], choices) {
+    const saved = { "first-writer": { text: first }, "second-writer": { text: second }, choices }
+    const run = await open(`${spy}; spy.reduceMotion()
+      for (const [key, value] of Object.entries(${JSON.stringify(saved)})) {
+        localStorage.setItem(key, JSON.stringify(value))
+      }`)
+    const { painted, faults } = await run("spy.settled()")
+    assert.deepEqual(faults, [])
+    return new Map(painted.map((it) => [it.text, it.size]))
+  }
+
+  // Returns the words that were painted before any was set aside.
+  async function check(title, texts, longWords, choices = {}) {
+    const sizes = await sizesFor(texts, choices)
+    const set_aside = longWords.map((it) => it.toLowerCase())
+    const without = await sizesFor(texts, { ...choices, set_aside })
+    console.log(`${title}: ${sizes.size} words fit, and ${without.size} without the long ones.`)
+
+    // The heaviest words are painted last.
+    for (const [rank, [text, size]] of [...without].reverse().entries()) {
+      if (rank >= 40 && !sizes.has(text)) continue
+      assert.ok(Math.abs(sizes.get(text) - size) < 1e-5, `${title}: ${text} keeps its size`)
+    }
+    return new Set(sizes.keys())
+  }
+
+  const sooo = `S${"o".repeat(69)}`
+  assert.equal((await check("Vows", [`${vows[0]} ${sooo}`, vows[1]], [sooo])).size, 16)
+
+  const surprise = "Geburtstagsüberraschung"
+  const letters = [`${nell} ${surprise} ${surprise}`, tomas]
+  assert.ok((await check("The sample", letters, [surprise])).has(surprise))
+})
