@@ -1,0 +1,62 @@
+import ./geometry { Bounds }
+import ./packing { pack }
+import ./ranking { rank }
+import ./rates { Emphasis }
+import ./room { Room }
+import ./spelling { mentions }
+import ./vocabulary { tally }
+
+fn ink_of(ranked: Ranked) -> Ink {
+  right = 50.0 * F64(ranked.spelling.char_count())
+  Ink.from_boxes([Bounds { left: 0.0, top: 0.0, right, bottom: 70.0 }], Point {}, 100.0)
+}
+
+fn packed(words: [Ranked], width: Int, height: Int) -> List<Placed> {
+  box = Silhouette.from_paths(["M 0 0 L {width} 0 L {width} {height} L 0 {height} Z"])
+  pack(Room.inside(box), pieces_for(words, words.map(ranked => ink_of(ranked))))
+}
+
+fn size_of(word: Str, placed: [Placed]) -> F64? {
+  placed.first_where(settled => settled.word == word)?.size
+}
+
+// Shorter words that fall away in weight, as a real text's do.
+fn text_of(count: Size, step: Int) -> Text {
+  List.filled_by(count, i => "{"w".repeat(1 + i % 5)}{i * step} ".repeat(1 + 9 / (i + 1))).join("")
+}
+
+type Letters = Int where 21 <= it <= 70
+type Uses = Int where 0 <= it <= 12
+data LongWord { letters: Letters, first: Uses, second: Uses }
+
+test "very long words change no other word's size, and push out none of the 40 heaviest" (
+  long_words: List<LongWord>,
+  others: u8,
+  emphasis: Emphasis,
+  width: u8,
+  height: u8,
+) {
+  set_time_limit(120s)
+  var first = text_of(1 + Int(others) % 70, 1), second = text_of(Int(others) % 30, 6)
+  var long = Set<Text>()
+  for i, drawn in long_words {
+    word = "{i}".pad_end(drawn.letters, fill: 'o')
+    first.add("{word} ".repeat(drawn.first))
+    second.add("{word} ".repeat(drawn.second))
+    long.add(word)
+  }
+
+  vocabulary = tally(mentions(first), mentions(second))
+  (across, down) = (150 + Int(width), 100 + Int(height))
+  (words, shorter) = (rank(vocabulary, emphasis, Set<Text>()), rank(vocabulary, emphasis, long))
+  (placed, without) = (packed(words, across, down), packed(shorter, across, down))
+  for i, ranked in shorter {
+    (size, size_without) = (size_of(ranked.word, placed), size_of(ranked.word, without))
+    if i < 40 or (size is not none and size_without is not none) { expect size == size_without }
+  }
+
+  // A long word that goes in takes its place in the order of sizes.
+  sizes = words.filter_map(ranked => size_of(ranked.word, placed))
+  expect sizes == placed.map(settled => settled.size)
+  for i in 1..sizes.size { expect sizes[i - 1] >= sizes[i] }
+}
