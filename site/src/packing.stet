@@ -5,7 +5,8 @@ import ./room { Room, columns }
 import ./sizing { Piece, scale_to_fill, size_for, smallest_size }
 import ./spots { Posture, Spot, homes_for, is_laid_as, nearest_fit, spots_in }
 
-// The scale comes down until this many of the heaviest words fit, or can't come down any further.
+// The scale comes down until this many of the heaviest words that have a say fit, or can't come
+// down any further.
 const leading_words = 40
 
 // Words over this size stay level if they can, since they're the ones that people read.
@@ -44,15 +45,27 @@ pub fn pack(room: Room, pieces: [Piece]) -> List<Placed> {
   if spots.is_empty() { return [] }
   (empty, mixed) = (Board(room), shuffled(spots))
   hopeful = pieces.filter(piece => not is_hopeless(empty, mixed, piece))
-  var scale = scale_to_fill(hopeful, room.area())
+  start = start_for(room, spots, hopeful.filter(piece => piece.has_say))
+  var placed = finished(start, spots, hopeful).words
+
+  // A word with no say waits for the leading ones, even if it's larger.
+  placed.sort_by(word => (-word.size).ordered_bits())
+  placed
+}
+
+// The scale for a picture, and a board with just its leading words.
+data Start { scale: F64, board: Board }
+
+fn start_for(room: Room, spots: [Spot], pieces: [Piece]) -> Start {
+  var scale = scale_to_fill(pieces, room.area())
   loop {
-    if pack_at(scale, room, spots, hopeful) is some(board) { return board.words }
+    if lead_at(scale, room, spots, pieces) is some(board) { return Start { scale, board } }
     scale *= 0.92
   }
 }
 
 // Gives up, and returns none, if a leading word would do better at a smaller scale.
-fn pack_at(scale: F64, room: Room, spots: [Spot], pieces: [Piece]) -> Board? {
+fn lead_at(scale: F64, room: Room, spots: [Spot], pieces: [Piece]) -> Board? {
   claim if result is some(board) { board.is_open == room.is_open }
   claim if result is some(board) {
     every word in board.words { is_laid_from(word, pieces, scale) }
@@ -64,18 +77,39 @@ fn pack_at(scale: F64, room: Room, spots: [Spot], pieces: [Piece]) -> Board? {
 
   homes = homes_for(pieces, scale, spots)
   var board = Board(room), free_spots = shuffled(spots)
-  for rank, piece in pieces {
+  for rank, piece in pieces[..min(pieces.size, leading_words)] {
     size = size_for(piece.share, scale)
     if find_place(board, free_spots, homes[rank], piece, size) is some(placed) {
-      if not board.place(placed) { panic("the search found that there was room") }
-      free_spots.retain(spot => board.is_free[spot.row * columns + spot.column])
-    } else if rank < leading_words and size > smallest_size {
+      settle(edit board, edit free_spots, placed)
+    } else if size > smallest_size {
       return none
     }
   }
 
   board
 }
+
+// Adds each of the pieces that isn't on the board yet, if there's room for it.
+fn finished(start: Start, spots: [Spot], pieces: [Piece]) -> Board {
+  homes = homes_for(pieces, start.scale, spots)
+  var board = start.board, free_spots = shuffled(spots).filter(spot => is_free(start.board, spot))
+  for rank, piece in pieces {
+    if start.board.words.any(leading => leading.word == piece.word) { continue }
+    size = size_for(piece.share, start.scale)
+    if find_place(board, free_spots, homes[rank], piece, size) is some(placed) {
+      settle(edit board, edit free_spots, placed)
+    }
+  }
+
+  board
+}
+
+fn settle(edit board: Board, edit free_spots: List<Spot>, placed: Placed) {
+  if not board.place(placed) { panic("the search found that there was room") }
+  free_spots.retain(spot => is_free(board, spot))
+}
+
+fn is_free(board: Board, spot: Spot) -> Bool { board.is_free[spot.row * columns + spot.column] }
 
 fn find_place(board: Board, spots: [Spot], home: Spot, piece: Piece, size: F64) -> Placed? {
   claim if result is some(placed) { is_laid_as(placed, piece, size) }

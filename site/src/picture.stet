@@ -7,6 +7,7 @@ import ./rates { Leaning }
 import ./room { cell_center, turn_angle }
 import ./silhouette { Silhouette }
 import ./sizing { Piece }
+import ./spelling { is_very_long }
 
 // Where a word's middle is, and how it's written.
 pub data Pose { position: Point, size: F64, angle: F64, opacity: F64 = 1.0 }
@@ -43,12 +44,15 @@ pub fn pieces_for(words: [Ranked], inks: [Ink]) -> List<Piece> {
     piece.word == words[i].word and identical(piece.ink, inks[i])
   }
 
-  heaviest = F64(max(words.first()?.weight else 0, 1))
+  // A very long word has no say in the sizes, unless they're all that long.
+  shorter = words.first_where(ranked => not is_very_long(ranked.spelling))
+  heaviest = F64(max((shorter else words.first())?.weight else 0, 1))
   List.filled_by(inks.size, i => Piece {
     word: words[i].word,
     share: F64(words[i].weight) / heaviest,
     bias: F64(words[i].rates.second) / F64(words[i].rates.combined()),
     ink: inks[i],
+    has_say: shorter is none or not is_very_long(words[i].spelling),
   })
 }
 

@@ -60,3 +60,33 @@ test "very long words change no other word's size, and push out none of the 40 h
   expect sizes == placed.map(settled => settled.size)
   for i in 1..sizes.size { expect sizes[i - 1] >= sizes[i] }
 }
+
+fn ranked_from(text: Str) -> List<Ranked> { rank(tally(mentions(text), []), 50, Set<Text>()) }
+
+const twenty_letters = "uncharacteristically"
+const twenty_one_letters = "incomprehensibilities"
+
+test "the others make way for a word of 20 letters, but not for one of 21" {
+  expect packed(ranked_from("tea {twenty_letters}"), 400, 300).size == 2
+  expect packed(ranked_from("tea {twenty_one_letters}"), 400, 300).map(it => it.word) == ["tea"]
+}
+
+// The strip is too low for "tea" to grow, so there's room left beside it.
+test "a very long word goes in at the size for its weight, if there's room" {
+  placed = packed(ranked_from("tea tea cake {twenty_one_letters}"), 1000, 50)
+  expect placed.size == 3 and size_of(twenty_one_letters, placed) == size_of("cake", placed)
+}
+
+test "if every word is very long, they're sized as any others of their shape would be" {
+  words = ranked_from("{twenty_one_letters} {twenty_one_letters} S{"o".repeat(40)}")
+  inks = words.map(ranked => ink_of(ranked))
+  shortened = words.map(ranked => Ranked { ..ranked, spelling: "tea" })
+  expect pieces_for(words, inks) == pieces_for(shortened, inks)
+  expect packed(words, 400, 300).size == 2
+}
+
+test "a very long word that has all the weight of two huge texts is left out" {
+  var words = ranked_from("{twenty_one_letters} tea")
+  (words[0].weight, words[1].weight) = (Int.max_value(), 0)
+  expect packed(words, 400, 300).map(it => it.word) == ["tea"]
+}

@@ -3,6 +3,7 @@ import test_tabs { BrowserTab, css, wait }
 import ./page_steps { anns_text, bos_text, open_ann_and_bo, open_page, open_with, settle }
 import ./png_reader { Bitmap, read_png }
 import ./sketch { Dot, Sketch }
+import ./spelling { is_very_long }
 
 with test_tabs
 
@@ -83,7 +84,10 @@ const awkward_words: List<Text> = [
 test "long words, tall accents and other scripts keep clear of their neighbors" {
   set_time_limit(120s)
   fillers = List.filled_by(785, i => "{"HEM".repeat(1 + i % 2)}{i}")
-  tab = open_with(awkward_words.join(" "), fillers.join(" "))
+
+  // Nothing makes way for a very long word, so those are used less, to be small enough to go in.
+  uses = awkward_words.map(word => "{word} ".repeat(if is_very_long(word) { 1 } else { 6 }))
+  tab = open_with(uses.join(""), fillers.join(" "))
   expect_no_paints_touch(read_png(saved_png(tab)), least_ink: 200_000)
   listed = tab.texts(css("#left-out li"))
   expect not listed.is_empty() and awkward_words.all(word => not listed.has(word))

@@ -1,9 +1,11 @@
 // How large each word is written.
 import ./ink { Ink }
 
-// A word that's ready to be packed. `share` is its weight over the heaviest word's. `bias` runs
-// from 0 for a word that only the first writer uses to 1 for one that only the second does.
-pub data Piece { word: Text, share: F64, bias: F64, ink: Ink }
+// A word that's ready to be packed. Only those that have a say decide how large the words are.
+// `share` is its weight over that of the heaviest of them, so it can be over 1 for any other.
+// `bias` runs from 0 for a word that only the first writer uses to 1 for one that only the second
+// does.
+pub data Piece { word: Text, share: F64, bias: F64, ink: Ink, has_say: Bool = true }
 
 pub const smallest_size = 10.0
 const largest_size = 300.0

@@ -145,3 +145,13 @@ pub fn word_for(spelling: Str) -> Text {
   // Unicode folds the Turkish İ to an i with a second dot.
   unicode.name_key(visible).replace("i\u{307}", "i")
 }
+
+// Whether it has more than 20 letters and digits. Accents and punctuation add nothing to that.
+pub fn is_very_long(spelling: Str) -> Bool {
+  var count = 0
+  for character in unicode.nfc(spelling).chars {
+    if kind_of(character) is :letter | :digit { count += 1 }
+  }
+
+  count > 20
+}

@@ -186,3 +186,8 @@ test "a word or a text of any length is kept whole" {
   expect words("{"Long".repeat(5000)} end") == ["long".repeat(5000), "end"]
   expect words("{"one two ".repeat(100_000)}three").size == 200_001
 }
+
+test "a word is very long from its 21st letter or digit, however they're written" {
+  letter = each("o", "7", "ü", "u\u{308}", "q\u{308}", "ß", "o\u{ad}", "'o", "\u{1112}\u{1161}")
+  expect not is_very_long(letter.repeat(20)) and is_very_long(letter.repeat(21))
+}

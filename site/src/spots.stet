@@ -1,7 +1,7 @@
 // Where in a room each word would like to be, and the search for the nearest place where it fits.
 import random
 import ./board { Board, Placed, Run }
-import ./geometry { Point }
+import ./geometry { Point, picture_height, picture_width }
 import ./ink { Ink }
 import ./room { Room, Turn, cell_size, columns, rows, turn_angle }
 import ./sizing { Piece }
@@ -27,22 +27,23 @@ pub fn spots_in(room: Room) -> List<Spot> {
 
 // Lines the words up from the first writer's to the second's, and gives each as much of the room
 // as it needs. So every part gets its share, tail included, and a word keeps to the same side and
-// about the same height in every container.
+// about the same height in every container. A word with no say moves no other word's home.
 pub fn homes_for(pieces: [Piece], scale: F64, spots: [Spot]) -> List<Spot> {
   require not spots.is_empty()
 
   var order = List.filled_by(pieces.size, i => i)
   order.sort_by(i => (pieces[i].bias + 0.1 * scatter(pieces[i].word, 1)).ordered_bits())
-  whole = pieces.sum(piece => piece.area(scale))
+  areas = pieces.map(piece => if piece.has_say { piece.area(scale) } else { 0.0 })
+  whole = areas.sum()
   var homes = List.filled(pieces.size, spots[0]), passed = 0.0
   for i in order {
-    area = pieces[i].area(scale)
+    area = areas[i]
     column = item_at(spots, (passed + area / 2.0) / whole).column
     top = spots.partition_point(spot => spot.column < column)
     bottom = spots.partition_point(spot => spot.column <= column)
 
     // The heaviest words keep near the middle, where there's most room for them.
-    spread = 1.0 - 0.6 * pieces[i].share
+    spread = 1.0 - 0.6 * min(pieces[i].share, 1.0)
     homes[i] = item_at(spots[top..bottom], 0.5 + (scatter(pieces[i].word, 2) - 0.5) * spread)
     passed += area
   }
@@ -78,6 +79,10 @@ pub fn nearest_fit(
   posture: Posture,
 ) -> Placed? {
   claim if result is some(placed) { is_laid_as(placed, piece, size) }
+
+  // A word with no say can be of any size, and its cells could then be too many to work out.
+  length = max(piece.ink.bounds.width(), piece.ink.bounds.height()) * size
+  if length > picture_width + picture_height { return none }
 
   var probes = Map<Turn, List<Int>>(), footprints = Map<Turn, List<Run>>()
   var best: (Spot, Turn)? = none, best_distance = columns * columns + rows * rows
