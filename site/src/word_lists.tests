@@ -1,5 +1,7 @@
 import test_tabs { BrowserTab, css, role }
-import ./page_steps { bos_text, open_ann_and_bo, open_page, open_with, paste_text, settle }
+import ./page_steps {
+  bos_text, description, open_ann_and_bo, open_page, open_with, paste_text, settle,
+}
 
 with test_tabs
 
@@ -58,6 +60,14 @@ test "a very long word is listed, and doesn't make short vows tiny so as to fit"
   tab.type(css("input[type=search]"), "Sooo")
   settle()
   expect tab.texts(css("tbody td"))[..3] == [long_word, "1", "0"]
+}
+
+test "very long words don't use up the tries of the others, however many come first" {
+  set_time_limit(120s)
+  codes = List.filled_by(850, i => i.zero_pad(24))
+  tab = open_with("{codes.join(" ")} tea cake", "")
+  expect description(tab) == "The largest words: cake, tea"
+  expect tab.texts(css(".caption")) == ["2 words fit, and 850 didn't."]
 }
 
 test "of more words than any container holds, each is either in the picture or listed" {
