@@ -50,4 +50,11 @@ await withSite(process.env.SITE, async (open) => {
   const surprise = "Geburtstagsüberraschung"
   const letters = [`${nell} ${surprise} ${surprise}`, tomas]
   assert.ok((await check("The sample", letters, [surprise])).has(surprise))
+
+  // So many of these fit that more are tried than at first.
+  const characters = Array.from({ length: 2000 }, (_, i) =>
+    String.fromCodePoint(0x4e00 + i).repeat(Math.ceil(600 / (i + 1))))
+  const chinese = characters.join("") + ` ${surprise}`.repeat(20)
+  const crowded = await check("In Chinese", [chinese, ""], [surprise])
+  assert.ok(crowded.has(surprise) && crowded.size > 801)
 })

@@ -3,7 +3,7 @@ import ./board { Placed }
 import ./ink { Ink }
 import ./packing { pack, times_asked, times_packed }
 import ./picture { Picture, Sprite, pieces_for }
-import ./ranking { Ranked, left_out, rank }
+import ./ranking { Ranked, left_out, rank, words_to_try }
 import ./rates { Emphasis }
 import ./room { Room }
 import ./silhouette { Silhouette }
@@ -14,30 +14,33 @@ spec fn times_among(words: [Ranked], word: Text) -> Int {
 }
 
 // A word of the texts that isn't skipped is in the picture or in the list, and never in both or in
-// either twice. Nothing else is in either. That holds however many words had their ink measured.
+// either twice. Nothing else is in either. That holds however many words were tried.
 pub proof fn every_word_is_shown_once(
   vocabulary: Vocabulary,
   emphasis: Emphasis,
   skipped: Set<Text>,
   silhouette: Silhouette,
   room: Room,
+  count: Int,
   inks: [Ink],
   word: Text,
 ) {
   claim if rank(vocabulary, emphasis, skipped) returns words
-      and inks.size <= words.size
-      and pieces_for(words, inks) returns pieces
+      and words_to_try(words, count) returns tried
+      and inks.size == tried.size
+      and pieces_for(tried, inks) returns pieces
       and pack(room, pieces) returns placed
-      and Picture.of(silhouette, words, inks, placed) returns picture {
+      and Picture.of(silhouette, words, tried, inks, placed) returns picture {
     picture.sprites.count(sprite => sprite.word == word) + times_among(picture.left_out, word)
       == if vocabulary.terms.has(word) and not skipped.has(word) { 1 } else { 0 }
   }
 
   if rank(vocabulary, emphasis, skipped) returns words
-      and inks.size <= words.size
-      and pieces_for(words, inks) returns pieces
+      and words_to_try(words, count) returns tried
+      and inks.size == tried.size
+      and pieces_for(tried, inks) returns pieces
       and pack(room, pieces) returns placed
-      and Picture.of(silhouette, words, inks, placed) returns picture {
+      and Picture.of(silhouette, words, tried, inks, placed) returns picture {
     prove times_among(words, word) <= 1
     prove (times_among(words, word) == 1) == (vocabulary.terms.has(word) and not skipped.has(word))
     prove times_asked(pieces, word) <= times_among(words, word)

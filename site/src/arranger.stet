@@ -5,9 +5,10 @@ import ./keepsake
 import ./lettering { Ruler }
 import ./packing { pack }
 import ./picture { Picture, pieces_for }
-import ./ranking { Ranked }
+import ./ranking { Ranked, words_to_try }
 import ./room { Room }
 import ./silhouette { Silhouette }
+import ./spelling { is_very_long }
 
 // Each word takes about a millisecond to try, and this many fill most containers.
 const words_at_first = 800
@@ -41,19 +42,27 @@ action catch_up() {
 
 // Tries more and more of the words, until the container is full or the picture is out of date.
 fn fill(words: List<Ranked>, silhouette: Silhouette) -> Picture {
-  var count = min(words.size, words_at_first)
+  var count = words_at_first
   loop {
-    packed = await arrange(words, count, silhouette)
-    if count == words.size or @is_out_of_date or not packed.has_room_to_spare(words[..count]) {
-      return packed
+    tried = words_to_try(words, count)
+    packed = await arrange(words, tried, silhouette)
+    if tried.size == words.size or @is_out_of_date { return packed }
+
+    // Trying more of the shorter words can change the scale, so very long ones have no say in that.
+    shorter = tried.filter(ranked => not is_very_long(ranked.spelling))
+    has_room = if shorter.size == count and tried.size > count {
+      (await arrange(shorter, shorter, silhouette)).has_room_to_spare(shorter)
+    } else {
+      packed.has_room_to_spare(tried)
     }
 
-    count = min(words.size, 2 * count)
+    if @is_out_of_date or not has_room { return packed }
+    count *= 2
   }
 }
 
-// Tries the first `count` words, and lists the rest.
-fn arrange(words: List<Ranked>, count: Int, silhouette: Silhouette) -> Picture {
+// Packs the words that are to be tried, and lists the rest.
+fn arrange(words: List<Ranked>, tried: List<Ranked>, silhouette: Silhouette) -> Picture {
   // accounting.stet proves this of the steps below, but a proof can't follow them into the worker.
   tested claim is_permutation(
     result.sprites.map(sprite => sprite.word) + result.left_out.map(ranked => ranked.word),
@@ -61,8 +70,8 @@ fn arrange(words: List<Ranked>, count: Int, silhouette: Silhouette) -> Picture {
   )
 
   var inks = List<Ink>()
-  for ranked in words[..count] { inks.push(@ruler.ink_of(ranked.spelling)) }
-  pieces = pieces_for(words, inks)
+  for ranked in tried { inks.push(@ruler.ink_of(ranked.spelling)) }
+  pieces = pieces_for(tried, inks)
   in_worker = await worker.run(() => pack(Room.inside(silhouette), pieces))
-  Picture.of(silhouette, words, inks, in_worker else pack(Room.inside(silhouette), pieces))
+  Picture.of(silhouette, words, tried, inks, in_worker else pack(Room.inside(silhouette), pieces))
 }

@@ -36,9 +36,9 @@ pub fn Picture.has_room_to_spare(self, tried: [Ranked]) -> Bool {
   2 * lightest.count(ranked => settled.has(ranked.word)) > lightest.size
 }
 
-// `inks` has the ink of each of the first words.
+// `inks` has the ink of each word.
 pub fn pieces_for(words: [Ranked], inks: [Ink]) -> List<Piece> {
-  require inks.size <= words.size
+  require inks.size == words.size
   claim result.size == inks.size
   claim every i, piece in result {
     piece.word == words[i].word and identical(piece.ink, inks[i])
@@ -73,23 +73,25 @@ spec fn is_written_as(sprite: Sprite, ranked: Ranked, ink: Ink) -> Bool {
     and identical(sprite.ink.start, ink.start)
 }
 
+// `inks` has the ink of each word that was tried.
 pub fn Picture.of(
   silhouette: Silhouette,
   words: [Ranked],
+  tried: [Ranked],
   inks: [Ink],
   placed: [Placed],
 ) -> Picture {
-  require inks.size <= words.size
+  require inks.size == tried.size
   claim identical(result.silhouette, silhouette) and result.sprites.size == placed.size
   claim every i, sprite in result.sprites { is_posed_as(sprite, placed[i]) }
   claim every sprite in result.sprites {
-    any i, ink in inks { is_written_as(sprite, words[i], ink) }
+    any i, ink in inks { is_written_as(sprite, tried[i], ink) }
   }
 
   claim result.left_out == left_out(words, placed)
 
-  ranks = Map.of(List.filled_by(inks.size, i => i), i => (words[i].word, i))
-  sprites = placed.map(word => sprite_for(word, words[ranks[word.word]], inks[ranks[word.word]]))
+  ranks = Map.of(List.filled_by(inks.size, i => i), i => (tried[i].word, i))
+  sprites = placed.map(word => sprite_for(word, tried[ranks[word.word]], inks[ranks[word.word]]))
   Picture { silhouette, sprites, left_out: left_out(words, placed) }
 }
 

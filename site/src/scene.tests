@@ -50,7 +50,8 @@ test "a point on a word's letters picks it, even within the box of a lighter wor
     Placed { word: "rain", size: 40.0, turn: 0, column: 85, row: 86, footprint: [] },
     Placed { word: "read", size: 40.0, turn: 0, column: 100, row: 100, footprint: [] },
   ]
-  picture = Picture.of(shapes.heart, ranked_from("rain rain read"), [ink_of(3), ink_of(4)], placed)
+  words = ranked_from("rain rain read")
+  picture = Picture.of(shapes.heart, words, words, [ink_of(3), ink_of(4)], placed)
   expect Scene.still(picture).word_at(Point { x: 170.0, y: 188.0 }) == "rain"
 }
 
@@ -60,7 +61,7 @@ test "in a packed picture, every corner of every word's ink picks that word" {
   words = ranked_from(List.filled_by(300, i => "w{i} ".repeat(1 + 40 / (i + 1))).join(""))
   inks = List.filled_by(words.size, i => ink_of(1 + i * 7 % 6))
   placed = pack(Room.inside(silhouette), pieces_for(words, inks))
-  scene = Scene.still(Picture.of(silhouette, words, inks, placed))
+  scene = Scene.still(Picture.of(silhouette, words, words, inks, placed))
   expect scene.sprites.size > 100
   for i, ranked in words {
     pose = scene.sprites.first_where(sprite => sprite.word == ranked.word)?.pose else continue
