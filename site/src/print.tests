@@ -106,6 +106,34 @@ test "in a drawn container, no word touches an outline or a loose line" {
   expect_no_paints_touch(read_png(saved_png(tab)))
 }
 
+// The paints down the middle of the saved picture, with each unbroken run of one given once.
+fn paints_down_middle(bitmap: Bitmap) -> List<Paint?> {
+  var paints = List<Paint?>()
+  for y in 0..picture_rows {
+    paint = paint_of(bitmap.color_at(bitmap.width / 2, y))
+    if paints.is_empty() or paints[paints.size - 1] != paint { paints.push(paint) }
+  }
+
+  paints
+}
+
+test "words lie across the middle of a heart that was saved as two halves, but not across a line in it" {
+  set_time_limit(120s)
+  left = stroke_through([(500, 200), (380, 50), (200, 50), (90, 200), (150, 400), (500, 720)])
+  right = left.map(dot => Dot { x: 1000 - dot.x, y: dot.y })
+  line = stroke_through([(450, 420), (550, 420)])
+  tab = open_page()
+  tab.store(:local, "drawing", json.encode(Sketch { strokes: [left, right, line] }))
+  tab.click("Yours")
+  bitmap = read_png(saved_png(tab))
+  expect_no_paints_touch(bitmap)
+
+  // The middle meets a line at the dip, the short stroke and the point.
+  paints = paints_down_middle(bitmap)
+  expect paints.count(paint => paint is some(:outline)) == 3
+  expect paints.any(paint => paint is some(:word(_)))
+}
+
 // Counts the separate patches of the first writer's blue, down to where it's a third as strong.
 fn count_patches(bitmap: Bitmap) -> Int {
   var is_blue = List.filled_by(picture_rows * bitmap.width, at => {

@@ -41,6 +41,44 @@ test "the words pour into a drawn container, which is still there after a reload
   expect shows_square(tab) and tab.attribute("Yours", "aria-pressed") == "true"
 }
 
+// The corners are in the picture's units.
+fn draw_in_picture(tab: BrowserTab, corners: [(Int, Int)]) {
+  scale = tab.bounding_box(css("canvas")).width / 1000.0
+  draw(tab, corners.map(((x, y)) => (F64(x) * scale, F64(y) * scale)))
+}
+
+// The first point is in the roof, and the second is beside it.
+fn shows_house(tab: BrowserTab) -> Bool {
+  scale = tab.bounding_box(css("canvas")).width / 1000.0
+  tab.color_at(css("canvas"), 500.0 * scale, 80.0 * scale).a == 255
+    and tab.color_at(css("canvas"), 750.0 * scale, 200.0 * scale).a == 0
+}
+
+test "a house of five straight strokes holds words, but not while it has a gap" {
+  set_time_limit(120s)
+  tab = open_ann_and_bo()
+  tab.click("Draw")
+  draw_in_picture(tab, [(210, 700), (790, 700)])
+  draw_in_picture(tab, [(200, 300), (495, 50)])
+  draw_in_picture(tab, [(800, 310), (800, 700)])
+  draw_in_picture(tab, [(200, 310), (200, 700)])
+  draw_in_picture(tab, [(505, 50), (724, 245)])
+  expect tab.is_disabled("Pour the words in")
+  tab.click("Undo stroke")
+  draw_in_picture(tab, [(505, 50), (800, 300)])
+  expect not tab.is_disabled("Pour the words in")
+  tab.click("Pour the words in")
+  settle()
+  expect shows_house(tab) and tab.is_visible("All 7 words fit.")
+
+  tab.click("Draw")
+  tab.click("Undo stroke")
+  expect has_strokes(tab, "4 strokes") and tab.is_disabled("Pour the words in")
+  tab.reload()
+  settle()
+  expect shows_house(tab) and tab.is_visible("All 7 words fit.")
+}
+
 test "the pad and the full shelf fit a small phone" {
   tab = open_ann_and_bo()
   tab.click("Draw")
@@ -174,6 +212,21 @@ test "a container can be drawn and poured into with the keyboard alone" {
   // Tabbing away ends a stroke too.
   press_keys(tab, [("space", 1), ("right", 5), ("space", 1), ("tab", 1)])
   expect has_strokes(tab, "2 strokes")
+  tab.press_in("Pour the words in", "enter")
+  settle()
+  expect shows_square(tab) and tab.is_visible("All 2 words fit.")
+}
+
+test "the keyboard's pen can draw an outline one side at a time" {
+  set_time_limit(120s)
+  tab = open_with("sea", "gull")
+  tab.press_in("Draw", "enter")
+  tab.press("tab")
+  for side in [("left", 30), ("up", 25), ("right", 30), ("down", 23)] {
+    press_keys(tab, [("space", 1), side, ("enter", 1)])
+  }
+
+  expect has_strokes(tab, "4 strokes") and not tab.is_disabled("Pour the words in")
   tab.press_in("Pour the words in", "enter")
   settle()
   expect shows_square(tab) and tab.is_visible("All 2 words fit.")
