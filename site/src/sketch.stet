@@ -1,6 +1,7 @@
 // A container that someone has drawn by hand.
 import json { Json }
 import ./geometry { Point }
+import ./loops { is_loop, join_rings }
 import ./silhouette { Silhouette, Stroke }
 
 // A point of a stroke. It keeps far enough inside the picture for the whole line to show.
@@ -11,7 +12,6 @@ pub data Sketch { strokes: List<List<Dot>> = [] }
 pub Sketch is Json
 
 const least_step = 6.0
-const least_area = 2500.0
 
 pub fn Dot.point(self) -> Point { Point { x: F64(@x), y: F64(@y) } }
 
@@ -27,7 +27,7 @@ pub fn extend_stroke(edit dots: List<Dot>, point: Point) {
 }
 
 pub fn Sketch.silhouette(self) -> Silhouette {
-  Silhouette { strokes: @strokes.map(dots => finished_stroke(dots)) }
+  Silhouette { strokes: join_rings(@strokes.map(dots => finished_stroke(dots))) }
 }
 
 pub fn Sketch.can_hold_words(self) -> Bool { @silhouette().strokes.any(stroke => stroke.is_closed) }
@@ -40,16 +40,6 @@ pub fn open_stroke(dots: [Dot]) -> Stroke {
 fn finished_stroke(dots: [Dot]) -> Stroke {
   line = open_stroke(dots)
   Stroke { points: smoothed(line), is_closed: is_loop(line) }
-}
-
-// A stroke is closed if it bends at least as far as a bowl does, around a space that's worth
-// filling. Anything else is a detail, such as a whisker or a smile.
-fn is_loop(line: Stroke) -> Bool {
-  [first, .., last] = line.points else return false
-  segments = line.segments()
-  length = segments.sum(((start, end)) => (end - start).length())
-  swept_area = segments.sum(((start, end)) => (start - first).cross(end - first).abs() / 2.0)
-  (last - first).length() <= 0.72 * length and swept_area >= least_area
 }
 
 // Shaves each corner a little, which steadies a shaky hand.
