@@ -33,6 +33,46 @@ test "the table keeps to one writer's words, whatever they're then called" {
   }
 }
 
+// Each row's word, in small letters, and its two counts.
+fn counts_shown(tab: BrowserTab) -> List<Text> {
+  tab.texts(css("tbody td")).chunks(6).map(cells => cells[..3].join(" ").lower_ascii()).sorted()
+}
+
+fn open_will_and_may() -> BrowserTab {
+  tab = open_with(
+    "Dear May, I will bring tea. I miss you, May. Love, Will",
+    "Dear Will, you may bring cake. Love, May",
+  )
+  tab.type("First writer's name", "Will Hart")
+  tab.type("Second writer's name", "MAY")
+  settle()
+  tab
+}
+
+test "Will and May are in their own keepsake, for as long as those are their names" {
+  set_time_limit(120s)
+  others: List<Text> = ["bring 1 1", "cake 0 1", "dear 1 1", "love 1 1", "miss 1 0", "tea 1 0"]
+  tab = open_will_and_may()
+  expect counts_shown(tab) == (others + ["will 2 1", "may 2 2"]).sorted()
+  expect tab.texts(css(".length")) == ["12 words", "8 words"] and tab.is_visible("All 8 words fit.")
+
+  tab.type("First writer's name", "William")
+  tab.type("Second writer's name", "You")
+  settle()
+  expect counts_shown(tab) == others
+  expect tab.texts(css(".length")) == ["12 words", "8 words"] and tab.is_visible("All 6 words fit.")
+}
+
+test "a writer's name can still be set aside" {
+  set_time_limit(120s)
+  tab = open_will_and_may()
+  tab.click("will")
+  tab.click("Set aside")
+  expect counts_shown(tab).size == 7 and not counts_shown(tab).has("will 2 1")
+  tab.click("Put back will")
+  expect counts_shown(tab).has("will 2 1")
+}
+
 test "a word that's too long for the container is listed" {
   set_time_limit(120s)
   tab = open_ann_and_bo()
