@@ -1,7 +1,10 @@
+import json
 import test_tabs { BrowserTab, css, role }
+import ./little_words { little_words }
 import ./page_steps {
   bos_text, description, open_ann_and_bo, open_page, open_with, paste_text, settle,
 }
+import ./writers { Writer }
 
 with test_tabs
 
@@ -71,6 +74,27 @@ test "a writer's name can still be set aside" {
   expect counts_shown(tab).size == 7 and not counts_shown(tab).has("will 2 1")
   tab.click("Put back will")
   expect counts_shown(tab).has("will 2 1")
+}
+
+test "of all the little words, a name frees just will and may, and only as whole words of it" {
+  set_time_limit(120s)
+  tab = open_with(little_words().join(" "), "may may will zoo")
+  (will, may) = ("will 1 1", "may 1 2")
+  names: List<(Text, List<Text>)> = [
+    ("will", [will]),
+    ("Anna-mAY O'Neil", [may]),
+    (" Dr.\u{a0}Wi\u{ad}ll (May) ", [may, will]),
+    ("Willa Mayhew, Will's Máy", []),
+    ("", []),
+    (little_words().join(" "), [may, will]),
+  ]
+  for slot in ["first-writer", "second-writer"] {
+    writer = json.decode<Writer>(tab.stored(:local, slot) else panic("the texts were stored"))
+    for (name, freed) in names + [(writer.name, [])] {
+      tab.store(:local, slot, json.encode(Writer { ..writer, name }))
+      expect (name, counts_shown(tab)) == (name, freed + ["zoo 0 1"])
+    }
+  }
 }
 
 test "a word that's too long for the container is listed" {
