@@ -60,6 +60,15 @@ test "the texts, the names and the slider survive a reload" {
   expect tab.texts(css(".legend li")) == ["Ada", "Both", "Bo"]
 }
 
+test "typing a name doesn't pack the words again, unless it frees one" {
+  tab = open_with("sea will", "gull")
+  for name in ["Wil", "Will"] {
+    tab.type("First writer's name", name)
+    wait(200ms)
+    expect tab.attribute(css("canvas"), "aria-busy") == "{name == "Will"}"
+  }
+}
+
 test "clearing empties the picture, and the sample can be brought back" {
   set_time_limit(120s)
   tab = open_page()

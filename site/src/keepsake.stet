@@ -1,12 +1,13 @@
 // What the person has chosen, and the words that follow from it.
 import json { Json }
 import storage
-import ./little_words { little_words }
+import ./little_words { little_words_for }
 import ./ranking { rank }
 import ./rates { Emphasis }
 import ./shapes
 import ./silhouette { Silhouette }
 import ./sketch { Sketch }
+import ./vocabulary { Side }
 import ./writers
 
 pub table Container | label: Str {
@@ -45,7 +46,8 @@ pub live container = if @containers.has(@choices.value.container) {
 pub live silhouette = silhouette_of(@container)
 
 pub live words_set_aside = @choices.value.set_aside
-live skipped = Set.of(@words_set_aside + if @skips_little_words { little_words() } else { [] })
+live little_words = little_words_for(Side.all.map(side => writers.writer(side).name))
+live skipped = Set.of(@words_set_aside + if @skips_little_words { @little_words } else { [] })
 pub live words = rank(writers.vocabulary, @emphasis, @skipped)
 
 pub fn silhouette_of(chosen: Container) -> Silhouette {

@@ -1,4 +1,5 @@
 // The English words that every text is full of, and that would crowd out the telling ones.
+import ./spelling { mentions }
 
 const listed = """
   a about above after again against all also am an and any are around as at be because been before
@@ -14,3 +15,9 @@ const listed = """
   """
 
 pub fn little_words() -> List<Text> { listed.words().list().map(word => "{word}") }
+
+// "Will" and "may" aren't little while they're a word of one of the writers' names.
+pub fn little_words_for(names: [Text]) -> List<Text> {
+  named = names.flat_map(name => mentions(name).map(mention => mention.word))
+  little_words().filter(word => not (word is "will" | "may" and named.has(word)))
+}
