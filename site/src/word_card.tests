@@ -25,6 +25,25 @@ test "the card begins with the largest word, and shows any word from the table" 
   ]
 }
 
+test "a quotation runs on over a line break, and stops at a blank line" {
+  set_time_limit(120s)
+  tab = open_with("", "")
+  for (ending, blank) in [("\n", ""), ("\n", "  "), ("\r\n", ""), ("\r\n", "  ")] {
+    anns = ["We walked down to the", "harbour", "before breakfast."].join(ending)
+    bos = ["Dear Ann", "The harbour froze", "Write soon"].join("{ending}{blank}{ending}")
+    for (side, text) in [("first", anns), ("second", bos)] {
+      name = "{side}-{ending.size}-{blank.size}.txt"
+      tab.type(css("#text-{side}"), "")
+      tab.add_file(name, "text/plain", text.bytes)
+      tab.drop_files(css(".writer.{side}"), [name])
+    }
+
+    tab.click("harbour")
+    expect tab.texts(css(".word-card q"))
+      == ["We walked down to the harbour before breakfast", "The harbour froze"]
+  }
+}
+
 test "the bars compare rates, and not counts" {
   tab = open_ann_and_bo()
   tab.click("home")
