@@ -1,4 +1,5 @@
 // Finds a word in the sentence where it was first written.
+import unicode
 import ./spelling { Mention }
 
 pub data Excerpt { before: Text, spelling: Text, after: Text }
@@ -14,9 +15,9 @@ pub fn first_excerpt(text: Str, mentions: [Mention], word: Str) -> Excerpt? {
   opening = if is_mid_sentence(text, mentions, first) { "…" } else { "" }
   closing = if is_mid_sentence(text, mentions, last + 1) { "…" } else { "" }
   Excerpt {
-    before: "{opening}{piece(text, mentions[first].start, mentions[found].start)}",
+    before: "{opening}{on_one_line(piece(text, mentions[first].start, mentions[found].start))}",
     spelling: mentions[found].spelling,
-    after: "{piece(text, mentions[found].end, mentions[last].end)}{closing}",
+    after: "{on_one_line(piece(text, mentions[found].end, mentions[last].end))}{closing}",
   }
 }
 
@@ -24,8 +25,16 @@ pub fn first_excerpt(text: Str, mentions: [Mention], word: Str) -> Excerpt? {
 fn is_mid_sentence(text: Str, mentions: [Mention], index: Int) -> Bool {
   if not (0 < index < mentions.size) { return false }
   gap = piece(text, mentions[index - 1].end, mentions[index].start)
-  not gap.bytes.any(byte => byte is '.' | '!' | '?' | '\n')
+  not gap.bytes.any(byte => byte is '.' | '!' | '?') and not has_blank_line(gap)
 }
+
+// The gap's first and last lines aren't blank, since they have the words on either side of it.
+fn has_blank_line(gap: Str) -> Bool {
+  lines = gap.split('\n').list()
+  lines.size > 2 and lines[1..lines.size - 1].any(line => unicode.trim(line).is_empty())
+}
+
+fn on_one_line(text: Str) -> Text { text.replace("\r\n", " ").replace("\n", " ") }
 
 fn piece(text: Str, start: Size, end: Size) -> Str {
   text.slice(start, end) else panic("the mentions came from this text")
