@@ -3,15 +3,11 @@ import ./board { Placed }
 import ./ink { Ink }
 import ./packing { pack, times_asked, times_packed }
 import ./picture { Picture, Sprite, pieces_for }
-import ./ranking { Ranked, left_out, rank, words_to_try }
+import ./ranking { Ranked, left_out, rank, times_among, words_to_try }
 import ./rates { Emphasis }
 import ./room { Room }
 import ./silhouette { Silhouette }
 import ./vocabulary { Vocabulary }
-
-spec fn times_among(words: [Ranked], word: Text) -> Int {
-  words.count(ranked => ranked.word == word)
-}
 
 // A word of the texts that isn't skipped is in the picture or in the list, and never in both or in
 // either twice. Nothing else is in either. That holds however many words were tried.
@@ -43,7 +39,7 @@ pub proof fn every_word_is_shown_once(
       and Picture.of(silhouette, words, tried, inks, placed) returns picture {
     prove times_among(words, word) <= 1
     prove (times_among(words, word) == 1) == (vocabulary.terms.has(word) and not skipped.has(word))
-    prove times_asked(pieces, word) <= times_among(words, word)
+    prove times_asked(pieces, word) <= times_among(tried, word)
     sprites_count_as_packed(picture.sprites, placed, word)
     left_out_unless_packed(words, placed, word)
   }

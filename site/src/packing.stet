@@ -21,6 +21,10 @@ spec fn is_laid_from(placed: Placed, pieces: [Piece], scale: F64) -> Bool {
   any piece in pieces { is_laid_as(placed, piece, size_for(piece.share, scale)) }
 }
 
+spec fn is_among(word: Placed, placed: [Placed]) -> Bool {
+  any other in placed { identical(other, word) }
+}
+
 pub spec fn times_packed(placed: [Placed], word: Text) -> Int {
   placed.count(settled => settled.word == word)
 }
@@ -41,15 +45,40 @@ pub fn pack(room: Room, pieces: [Piece]) -> List<Placed> {
     every word in result { is_laid_from(word, pieces, one_scale) }
   }
 
+  // The words that have a say settle that scale and the leading words' places by themselves.
+  claim if spots_in(room) returns all_spots
+      and not all_spots.is_empty()
+      and hopeful_among(pieces.filter(piece => piece.has_say), room, all_spots) returns alone
+      and start_for(room, all_spots, alone) returns theirs {
+    (every word in result { is_laid_from(word, pieces, theirs.scale) })
+      and every word in theirs.board.words { is_among(word, result) }
+  }
+
   spots = spots_in(room)
   if spots.is_empty() { return [] }
-  (empty, mixed) = (Board(room), shuffled(spots))
-  hopeful = pieces.filter(piece => not is_hopeless(empty, mixed, piece))
+  hopeful = hopeful_among(pieces, room, spots)
   start = start_for(room, spots, hopeful.filter(piece => piece.has_say))
-  var placed = finished(start, spots, hopeful).words
+  proof filters_commute(
+    pieces,
+    piece => piece.has_say,
+    piece => not is_hopeless(Board(room), shuffled(spots), piece),
+  )
+  board = finished(start, spots, hopeful)
+  spec unsorted = board.words
+  prove every word in start.board.words { is_laid_from(word, hopeful, start.scale) }
+  prove every word in board.words { is_laid_from(word, hopeful, start.scale) }
+  prove every word in board.words { is_laid_from(word, pieces, start.scale) }
+  prove every word: Text { times_asked(hopeful, word) <= times_asked(pieces, word) }
+  prove every word: Text {
+    times_packed(start.board.words, word) <= times_asked(hopeful, word)
+  }
 
   // A word with no say waits for the leading ones, even if it's larger.
-  placed.sort_by(word => (-word.size).ordered_bits())
+  placed = board.words.sorted_by(word => (-word.size).ordered_bits())
+  prove every word: Text { times_packed(placed, word) == times_packed(unsorted, word) }
+  prove every word in placed { is_laid_from(word, pieces, start.scale) }
+  prove every word in unsorted { is_among(word, placed) }
+  prove every word in start.board.words { is_among(word, placed) }
   placed
 }
 
@@ -57,6 +86,12 @@ pub fn pack(room: Room, pieces: [Piece]) -> List<Placed> {
 data Start { scale: F64, board: Board }
 
 fn start_for(room: Room, spots: [Spot], pieces: [Piece]) -> Start {
+  claim result.board.is_open == room.is_open
+  claim every word in result.board.words { is_laid_from(word, pieces, result.scale) }
+  claim every word: Text {
+    times_packed(result.board.words, word) <= times_asked(pieces, word)
+  }
+
   var scale = scale_to_fill(pieces, room.area())
   loop {
     if lead_at(scale, room, spots, pieces) is some(board) { return Start { scale, board } }
@@ -91,9 +126,25 @@ fn lead_at(scale: F64, room: Room, spots: [Spot], pieces: [Piece]) -> Board? {
 
 // Adds each of the pieces that isn't on the board yet, if there's room for it.
 fn finished(start: Start, spots: [Spot], pieces: [Piece]) -> Board {
+  claim result.is_open == start.board.is_open
+  claim every word in start.board.words { is_among(word, result.words) }
+  claim every word in result.words {
+    is_among(word, start.board.words) or is_laid_from(word, pieces, start.scale)
+  }
+
+  claim every word: Text {
+    times_packed(result.words, word)
+      <= max(times_packed(start.board.words, word), times_asked(pieces, word))
+  }
+
   homes = homes_for(pieces, start.scale, spots)
   var board = start.board, free_spots = shuffled(spots).filter(spot => is_free(start.board, spot))
   for rank, piece in pieces {
+    invariant every word: Text {
+      times_packed(board.words, word)
+        <= max(times_packed(start.board.words, word), times_asked(pieces[..rank], word))
+    }
+
     if start.board.words.any(leading => leading.word == piece.word) { continue }
     size = size_for(piece.share, start.scale)
     if find_place(board, free_spots, homes[rank], piece, size) is some(placed) {
@@ -125,6 +176,17 @@ fn find_place(board: Board, spots: [Spot], home: Spot, piece: Piece, size: F64) 
   }
 
   none
+}
+
+fn hopeful_among(pieces: [Piece], room: Room, spots: [Spot]) -> List<Piece> {
+  (empty, mixed) = (Board(room), shuffled(spots))
+  pieces.filter(piece => not is_hopeless(empty, mixed, piece))
+}
+
+proof fn filters_commute(pieces: [Piece], first: fn(Piece) -> Bool, second: fn(Piece) -> Bool) {
+  claim identical(pieces.filter(first).filter(second), pieces.filter(second).filter(first))
+
+  if pieces.size > 0 { filters_commute(pieces[1..], first, second) }
 }
 
 // A word that's too large for the empty room at any size shouldn't shrink all the others.

@@ -59,9 +59,15 @@ fn weigh(word: Text, term: Term, totals: Counts, emphasis: Emphasis) -> Ranked {
   }
 }
 
+pub spec fn times_among(words: [Ranked], word: Text) -> Int {
+  words.count(ranked => ranked.word == word)
+}
+
 // The heaviest words, down to where `count` of them aren't very long. The very long ones among
 // those have `count` tries of their own, so that they take none from the others.
 pub fn words_to_try(words: [Ranked], count: Int) -> List<Ranked> {
+  claim every word: Text { times_among(result, word) <= times_among(words, word) }
+
   var tried = List<Ranked>(), shorter = 0
   for ranked in words {
     if not is_very_long(ranked.spelling) {
