@@ -9,30 +9,14 @@ in Chromium.
     stet prove
     stet release        # writes the site to site/dist
 
-## Questions for the owner
-
-- **Should every word be tried?** Trying stops once the container is full (see below), so a short,
-  rare word can be listed though it might have squeezed in. Trying them all put about a tenth more
-  words in the cat, but adds a second for each thousand different words, on every change.
-- **Should one very long word shrink the rest?** The scale comes down until the 40 heaviest words
-  fit. So in a short text, a 70-letter "sooo…" leaves the cat nearly empty until it's set aside.
-  The alternative is to list it.
-- **Should a writer called Will or May be skipped?** Those are little words, so they are, unless
-  the box is unticked. The alternative is never to skip a writer's name.
-- **Should splitting and case depend on the language?** They don't. So Thai isn't split, "Maße" and
-  "Masse" are one word, and the Turkish "Işık" and "ışık" are two. The alternative is to ask for
-  each text's language.
-- **Do the texts need safer keeping?** "Clear both" can be undone for ten seconds, and a browser
-  that's killed can lose the last minute's changes. The alternatives are to keep the last cleared
-  texts, and to move what's saved to storage that outlasts a crash.
-
 ## Using it
 
 - It opens on some made-up letters. Press **Use your own**, and paste two texts or add UTF-8 text
   files. Undoing a clear puts each text back in front of anything that was typed since.
 - Choose a cat, a teapot, a heart or a whale, and the words pour across. Or **Draw** a container.
-  Loops close themselves and hold words, and other strokes stay as lines, such as whiskers. With
-  the keyboard, the arrows move a pen, Space marks a corner and Enter ends the stroke.
+  Loops close themselves and hold words, and so do strokes that meet in a ring. Other strokes stay
+  as lines, such as whiskers. With the keyboard, the arrows move a pen, Space marks a corner and
+  Enter ends the stroke.
 - Move the slider between **What they share** and **Their favorites**.
 - Pick a word, in the picture or the table, to see its counts and where each writer first used it.
   **Let go** undims the others, and **Set aside** takes it out of the picture.
@@ -49,6 +33,9 @@ tab, and are sent nowhere. A blank pad opens on the container that was last draw
   Chinese character counts as a word, but other scripts that have no spaces aren't split.
 - A word's rate is its count over the length of its text. That length includes skipped words. The
   list of little words that can be skipped is English only.
+- "Will" isn't a little word while it's a word of either writer's name, in any case, and nor is
+  "may". Every use then counts, the verb too. It can still be set aside. A name frees no other
+  little word.
 - With the slider in the middle, a word's weight is the sum of its two rates. At the shared end it
   goes by the lower rate, and at the other end by the difference between them.
 - A word has one writer's color if their rate is more than twice the other's. The first writer's
@@ -59,6 +46,32 @@ tab, and are sent nowhere. A blank pad opens on the container that was last draw
   The 800 heaviest are tried, and then twice as many for as long as most of the lightest quarter
   find a place. The rest are listed too. A word that the empty container has no room for doesn't
   shrink the others to make way for it.
+- A very long word, of more than 20 letters and digits, has no say in the others' sizes. They're as
+  large as they would be with it set aside, it uses up none of their tries, and their 40 heaviest
+  are placed first. It then goes in at the size for its weight if there's room, and is otherwise
+  listed. If every word is that long, they're sized as any others are.
+- The card quotes up to six words on each side, and stops at `. ! ?` or a blank line, even one that
+  holds spaces. A single line break reads as a space. Windows line endings are the same.
+
+## How it reads a drawing
+
+- Strokes that meet end to end in a ring make one outline, in any order and direction. Two ends meet
+  when they're within 3% of the picture's width. Undo still takes back one stroke.
+- A loop whose own ends meet is never part of a ring. A ring that's too small to be a loop, such as
+  an eye, stays as lines.
+- **Where more than two ends meet, the first ring to be finished gets the strokes,** and a stroke is
+  only ever in one ring. If a stroke could finish two at once, the outline goes on from where that
+  stroke stopped, always to the nearest end that leads round.
+- A loop covers what was drawn before it. A ring counts as drawn when its first stroke was.
+
+## Limits
+
+- Trying stops once the container is full, since the slider must stay quick. So a short, rare word
+  can be listed though it might have squeezed in.
+- Splitting and case don't depend on the language. So Thai isn't split, "Maße" and "Masse" are one
+  word, and the Turkish "Işık" and "ışık" are two.
+- "Clear both" can be undone for ten seconds, and the texts are then gone, as private letters should
+  be. A browser that's killed can lose the last minute's changes.
 
 ## The rules, and how they're checked
 
@@ -76,7 +89,8 @@ boxes, which tests check by plain geometry. That the browser's picture of a word
 else the one box that's used in its place does, and that the word is painted where it should be.
 Tests read the pixels of saved pictures and of the screen for those, in every ready-made container
 and a drawn one, with long words, tall accents and several scripts. They use the fonts of the
-machine that runs them, so a script that it has no font for is only tried as empty boxes.
+machine that runs them, so a script that it has no font for is only tried as empty boxes. Which
+strokes make an outline is only tested too, with outlines that are cut up and shuffled at random.
 
 ### Any word that can't fit is listed
 
@@ -104,7 +118,18 @@ that very word (`vocabulary`). Ranking keeps the counts and the spelling, and ha
 **Only tested.** The rest of the splitting: what those four signs and the characters beyond ASCII
 do, and which spellings are the same word. Every character in Unicode is tried, and every text of up
 to five characters from a set of ten is compared with a plain model. The figures that the card and
-the table show are only tested too, and so is which word a click picks.
+the table show are only tested too, and so are which word a click picks, which words a name frees
+and the card's quotations.
+
+### A very long word never makes another word smaller
+
+**Proved.** A packing's scale and its leading words' places are just those that are worked out
+without the words that are marked as having no say. None of those leading words is then moved or
+dropped, and every word has the size that this scale gives for its share of the weight (`packing`).
+
+**Only tested.** That the very long words are the ones that are marked, that they change no other's
+share, and that the same shorter words are tried. That the leading words are the 40 heaviest. Tests
+compare each word's size with its size when the long ones are set aside.
 
 ### The longer text gains no advantage
 
@@ -139,12 +164,13 @@ for reduced motion, they go straight to their places.
 
 The page is in site/src, with each file's tests beside it. test/settled-words.mjs opens the built
 site in Chromium with two long texts, notes each word that's painted, and checks its pixels, color
-and size. It's JavaScript because a page test can't watch a canvas being painted.
+and size. test/long-words.mjs compares the sizes with and without a very long word. They're
+JavaScript because a page test can't watch a canvas being painted.
 
 | Job | Files |
 |-|-|
 | From texts to weighted words | `spelling`, `vocabulary`, `rates`, `ranking`, `little_words`, `excerpt` |
-| From a drawing to a grid | `geometry`, `silhouette`, `shapes`, `sketch`, `room` |
+| From a drawing to a grid | `geometry`, `silhouette`, `shapes`, `sketch`, `loops`, `room` |
 | Packing, in a worker | `ink`, `sizing`, `spots`, `packing`, `board`, `picture` |
 | The proof that no word is lost | `accounting` |
 | Motion | `scene`, `pour`, `player` |
