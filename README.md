@@ -13,6 +13,8 @@ in Chromium.
 
 - It opens on some made-up letters. Press **Use your own**, and paste two texts or add UTF-8 text
   files. Undoing a clear puts each text back in front of anything that was typed since.
+- Or press **Add a chat**, paste an exported WhatsApp chat or choose its file, and say which two of
+  its senders are the writers. **Count emoji** makes each emoji a word, in any text.
 - Choose a cat, a teapot, a heart or a whale, and the words pour across. Or **Draw** a container.
   Loops close themselves and hold words, and so do strokes that meet in a ring. Other strokes stay
   as lines, such as whiskers. With the keyboard, the arrows move a pen, Space marks a corner and
@@ -52,6 +54,38 @@ tab, and are sent nowhere. A blank pad opens on the container that was last draw
   listed. If every word is that long, they're sized as any others are.
 - The card quotes up to six words on each side, and stops at `. ! ?` or a blank line, even one that
   holds spaces. A single line break reads as a space. Windows line endings are the same.
+
+### With Count emoji on
+
+- It's off until it's chosen. Each emoji is then a word like any other, even when it touches a letter
+  or another emoji. It keeps its own colors, if the font gives it any.
+- A flag, a joined family or an emoji with a skin tone is one word, and different tones are different
+  words. U+FE0F and U+FE0E, which ask for color or for none, make no difference.
+- Digits, #, *, ©, ® and ™ aren't emoji. So a keycap reads the same either way: 7️⃣ is a number, which
+  joins the letters and digits that it touches, and #️⃣ is no word.
+
+## How it reads a chat
+
+- A message starts on a line like `31/12/2026, 21:05 - Ann: text` or
+  `[31/12/2026, 21:05:09] Ann: text`. The date is any three numbers parted by `/`, `.` or `-`. The
+  comma and the seconds are optional, and AM or PM may follow a space. Any kind of space will do, and
+  invisible marks before the sender and Windows line endings make no difference.
+- The sender runs to the first colon that's followed by a space or the line's end. A stamped line
+  with no sender is a notice, and is dropped. A line with no stamp belongs to the message or notice
+  above, and lines before the first stamp are dropped.
+- A closing `<This message was edited>` is taken out. A message that's then just `<Media omitted>`,
+  `This message was deleted` or `You deleted this message` is dropped. So is one in the bracketed
+  form whose text starts with the invisible U+200E.
+- A link is taken out, from `http://`, `https://` or `www.` to the next space or line break. It can be
+  in any case, and has to start where a word does, so "awww.look" stays. Blanks at a message's ends
+  are trimmed, and one with nothing else left is dropped. Dropped messages count for nothing.
+- The senders are listed by their numbers of messages, and ties go to whoever wrote first. The top
+  two are offered, and any two different ones can be chosen. With fewer than two, the page says why
+  it can't go on. Nothing changes until **Bring it in** is pressed.
+- Each chosen sender's messages go into that writer's field, in order, with a blank line between
+  them. They replace the sample, or else go after what's there. A writer with no name, or who was
+  the sample, takes the first 40 characters of the sender's name.
+- The export isn't kept, and nor is anything that other senders wrote.
 
 ## How it reads a drawing
 
