@@ -1,5 +1,6 @@
 // Decides what a word is, and when two spellings are the same word.
 import unicode
+import ./emoji { EmojiReader, EmojiRole, without_selectors }
 
 // One use of a word. `start` and `end` are byte offsets in the text that it came from.
 pub type Mention {
@@ -11,7 +12,17 @@ pub type Mention {
   claim @word == word_for(@spelling)
 
 // Chinese and Japanese are written without spaces, so each ideograph stands as a word.
-type Kind = letter | digit | ideograph | accent | invisible | apostrophe | separator | gap
+type Kind =
+  | letter
+  | digit
+  | ideograph
+  | emoji
+  | more_emoji
+  | accent
+  | invisible
+  | apostrophe
+  | separator
+  | gap
 
 const zero_width_space: Char = '\u{200b}'
 
@@ -34,9 +45,19 @@ fn kind_beyond_ascii(character: Char) -> Kind {
   if unicode.is_digit(character) { :digit } else { :letter }
 }
 
+fn kind_among_emoji(character: Char, role: EmojiRole) -> Kind {
+  match role {
+    :begins => :emoji
+    :goes_on => :more_emoji
+    :apart => kind_of(character)
+  }
+}
+
 // Whether `next` belongs to a word that has got as far as `last`, given the punctuation between
 // them. That keeps "don't" and "1,000" whole.
 table continues(last: Kind, between: Kind?, next: Kind) -> Bool {
+  :emoji            | none              | :more_emoji           => true
+  :emoji            | _                 | _                     => false
   _                 | none              | :accent or :invisible => true
   :letter or :digit | none              | :letter or :digit     => true
   :letter or :digit | some(:apostrophe) | :letter               => true
@@ -56,7 +77,7 @@ spec fn is_mid_word(text: Str, at: Int) -> Bool {
 }
 
 // Every use of a word in `text`, in order.
-pub fn mentions(text: Str) -> List<Mention> {
+pub fn mentions(text: Str, counts_emoji: Bool = false) -> List<Mention> {
   claim every mention in result { text.slice(mention.start, mention.end) == mention.spelling }
 
   // No part of the text is counted twice.
@@ -78,6 +99,7 @@ pub fn mentions(text: Str) -> List<Mention> {
   claim every mention in result { not is_mid_word(text, mention.end) }
 
   var spans = List<(Size, Size)>(), last = Kind.gap, between: Kind? = none, end: Size = 0
+  var emoji_reader = EmojiReader()
   for character in text.chars {
     invariant end <= text.size and _rest.bytes == text.bytes[end..]
     invariant every span in spans { span.0 < span.1 <= end }
@@ -101,7 +123,8 @@ pub fn mentions(text: Str) -> List<Mention> {
       last is :letter | :digit and between is none
     }
 
-    (at, kind) = (end, kind_of(character))
+    role = if counts_emoji { emoji_reader.read(character) } else { EmojiRole.apart }
+    (at, kind) = (end, kind_among_emoji(character, role))
     end += character.utf8_size()
     prove if character < '\u{80}' { end == at + 1 and Int(text[at]) == Int(character) }
     prove if character >= '\u{80}' {
@@ -110,7 +133,7 @@ pub fn mentions(text: Str) -> List<Mention> {
 
     if last != :gap and continues(last, between, kind) {
       spans[spans.size - 1].1 = end
-    } else if kind is :letter | :digit | :ideograph {
+    } else if kind is :letter | :digit | :ideograph | :emoji {
       spans.push((at, end))
     } else {
       if kind != :invisible {
@@ -121,7 +144,7 @@ pub fn mentions(text: Str) -> List<Mention> {
     }
 
     between = none
-    if kind is not (:accent | :invisible) { last = kind }
+    if kind is not (:accent | :invisible | :more_emoji) { last = kind }
   }
 
   spans.map(((from, to)) => mention_at(text, from, to))
@@ -136,6 +159,13 @@ fn mention_at(text: Str, start: Size, end: Size) -> Mention {
 // was typed and invisible characters, which chat apps scatter about, make no difference to it.
 pub fn word_for(spelling: Str) -> Text {
   if spelling.bytes.all(byte => byte < 128) { return spelling.lower_ascii() }
+
+  // Only an emoji begins with a sign. Its joiners and tags are invisible, but say which one it is.
+  var rest = spelling
+  if rest.next_char() is some(first) and kind_of(first) == :gap {
+    return without_selectors(spelling)
+  }
+
   var visible = ""
   for character in spelling.chars {
     if unicode.is_default_ignorable(character) { continue }
