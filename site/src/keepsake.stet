@@ -24,6 +24,7 @@ data Choices {
   container: Container = :cat,
   emphasis: Emphasis = 50,
   skips_little_words: Bool = true,
+  counts_emoji: Bool = false,
   set_aside: List<Text> = [],
 }
 
@@ -34,6 +35,7 @@ live saved_drawing = storage.slot("drawing", Sketch {})
 
 pub live emphasis = @choices.value.emphasis
 pub live skips_little_words = @choices.value.skips_little_words
+pub live counts_emoji = @choices.value.counts_emoji
 pub live drawing = @saved_drawing.value
 pub live containers = Container.all.filter(it => it != :drawn or @drawing.can_hold_words())
 
@@ -63,6 +65,7 @@ pub fn silhouette_of(chosen: Container) -> Silhouette {
 pub fn choose(chosen: Container) { @choices.change(it => it.container = chosen) }
 pub fn set_emphasis(chosen: Emphasis) { @choices.change(it => it.emphasis = chosen) }
 pub fn skip_little_words(skips: Bool) { @choices.change(it => it.skips_little_words = skips) }
+pub fn count_emoji(counts: Bool) { @choices.change(it => it.counts_emoji = counts) }
 
 pub fn use_drawing(sketch: Sketch) {
   @saved_drawing.set(sketch)

@@ -39,3 +39,8 @@ pub fn paste_text(tab: BrowserTab, target: Str, text: Str) {
 
 // What the picture tells a screen reader.
 pub fn description(tab: BrowserTab) -> Text { tab.name_of(css("canvas")) }
+
+// Each row's word, in small letters, and its two counts.
+pub fn counts_shown(tab: BrowserTab) -> List<Text> {
+  tab.texts(css("tbody td")).chunks(6).map(cells => cells[..3].join(" ").lower_ascii()).sorted()
+}

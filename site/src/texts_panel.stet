@@ -28,6 +28,14 @@ pub view TextsPanel() {
       />
       "Skip little words, like “the” and “of”"
     </label>
+    <label>
+      <input
+        type="checkbox"
+        checked={keepsake.counts_emoji}
+        on.change={keepsake.count_emoji(checked)}
+      />
+      "Count emoji"
+    </label>
     if not keepsake.words_set_aside.is_empty() { <SetAside/> }
   </section>
 }

@@ -2,7 +2,7 @@ import json
 import test_tabs { BrowserTab, css, role }
 import ./little_words { little_words }
 import ./page_steps {
-  bos_text, description, open_ann_and_bo, open_page, open_with, paste_text, settle,
+  bos_text, counts_shown, description, open_ann_and_bo, open_page, open_with, paste_text, settle,
 }
 import ./writers { Writer }
 
@@ -34,11 +34,6 @@ test "the table keeps to one writer's words, whatever they're then called" {
     tab.type("First writer's name", name)
     expect tab.texts(css("tbody button")) == ["sea", "gull", "moon", "tide"]
   }
-}
-
-// Each row's word, in small letters, and its two counts.
-fn counts_shown(tab: BrowserTab) -> List<Text> {
-  tab.texts(css("tbody td")).chunks(6).map(cells => cells[..3].join(" ").lower_ascii()).sorted()
 }
 
 fn open_will_and_may() -> BrowserTab {

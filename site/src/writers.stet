@@ -3,6 +3,7 @@ import json { Json }
 import storage
 import widgets/toasts
 import ./excerpt { Excerpt, first_excerpt }
+import ./keepsake
 import ./spelling { mentions }
 import ./vocabulary { Side, tally }
 
@@ -52,8 +53,8 @@ live second = storage.slot("second-writer", sample(:second))
 // Each text is a live value of its own, so that it's only split again when it changes.
 live first_text = @first.value.text
 live second_text = @second.value.text
-live first_mentions = mentions(@first_text)
-live second_mentions = mentions(@second_text)
+live first_mentions = mentions(@first_text, counts_emoji: keepsake.counts_emoji)
+live second_mentions = mentions(@second_text, counts_emoji: keepsake.counts_emoji)
 
 pub live vocabulary = tally(@first_mentions, @second_mentions)
 pub live are_blank = Side.all.all(side => writer(side).is_blank())
