@@ -49,6 +49,7 @@ export async function withSite(folder, work) {
 
   async function open(prelude) {
     const { browserContextId } = await send("Target.createBrowserContext")
+    await send("Browser.setDownloadBehavior", { behavior: "deny", browserContextId })
     const { targetId } = await send("Target.createTarget", { url: "about:blank", browserContextId })
     const { sessionId } = await send("Target.attachToTarget", { targetId, flatten: true })
     await send("Page.enable", {}, sessionId)

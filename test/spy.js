@@ -15,6 +15,11 @@ const spy = (() => {
   // The latest frame: its words, and the canvas as it was before the first of them.
   let words = [], backdrop
 
+  // The canvas that was last saved, and what was painted on it, leaving out its title and legend.
+  let print
+  const isForPrint = (pen) =>
+    !pen.canvas.isConnected && pen.canvas.width === 2800 && pen.font.startsWith("bold 48px")
+
   function copyOf(canvas) {
     const pen = new OffscreenCanvas(canvas.width, canvas.height).getContext("2d", {
       willReadFrequently: true,
@@ -29,10 +34,17 @@ const spy = (() => {
   }
 
   Pen.fillText = function (text, x, y, ...rest) {
+    const note = () => {
+      const style = Object.fromEntries(settings.map((name) => [name, this[name]]))
+      return { text, x, y, style, transform: this.getTransform() }
+    }
+
     if (this.canvas.isConnected) {
       if (words.length === 0) backdrop = copyOf(this.canvas)
-      const style = Object.fromEntries(settings.map((name) => [name, this[name]]))
-      words.push({ text, x, y, style, transform: this.getTransform() })
+      words.push(note())
+    } else if (isForPrint(this)) {
+      print ??= { canvas: this.canvas, backdrop: copyOf(this.canvas), words: [] }
+      print.words.push(note())
     }
     fillText.call(this, text, x, y, ...rest)
   }
@@ -63,19 +75,28 @@ const spy = (() => {
     return ink
   }
 
-  function faultsOf(canvas) {
+  // `around` has the offsets of the pixels that have to be clear, from each pixel of a word.
+  function faultsOf({ canvas, backdrop, words }, around = [0]) {
     const scratch = copyOf(canvas), shown = pixelsOf(scratch), below = pixelsOf(backdrop)
     const owners = new Map(), faults = new Set()
     for (const word of words) {
       let expected = 0, found = 0
-      for (const { at, color } of inkOf(word, scratch)) {
-        if (owners.has(at)) faults.add(`${word.text} overlaps ${owners.get(at)}`)
-        owners.set(at, word.text)
-        const isInside = night.every((it, i) => below[4 * at + i] === it)
-        if (!isInside) faults.add(`${word.text} crosses a line`)
-        expected += (color[1] - night[1]) * color[3] / 255
-        found += shown[4 * at + 1] - night[1]
+      const ink = inkOf(word, scratch)
+      for (const { at, color } of ink) {
+        for (const near of around.map((offset) => at + offset)) {
+          if (owners.has(near)) faults.add(`${word.text} overlaps ${owners.get(near)}`)
+          const isInside = night.every((it, i) => below[4 * near + i] === it)
+          if (!isInside) faults.add(`${word.text} crosses a line`)
+        }
+
+        // An emoji can be lighter than the container in one color and darker in another.
+        for (const i of [0, 1, 2]) {
+          const contrast = color[i] - night[i]
+          expected += Math.abs(contrast) * color[3] / 255
+          found += Math.sign(contrast) * (shown[4 * at + i] - night[i])
+        }
       }
+      for (const { at } of ink) owners.set(at, word.text)
       if (!(found > 0.8 * expected && expected > 0)) faults.add(`${word.text} can't be seen`)
     }
     return [...faults]
@@ -138,8 +159,20 @@ const spy = (() => {
         )),
         listed: texts("#left-out li"),
         caption: texts(".caption")[0],
-        faults: faultsOf(canvas()),
+        faults: faultsOf({ canvas: canvas(), backdrop, words }),
         widestGap: widestGapOf(canvas()),
+      }
+    },
+
+    // Saves the picture, in which not even the pixels next to a word's may be another's.
+    async saved() {
+      print = undefined
+      button("Save the picture").click()
+      await until(() => print)
+      const { width } = print.canvas
+      return {
+        painted: print.words.map((it) => it.text),
+        faults: faultsOf(print, [0, -1, 1, -width, width]),
       }
     },
 
