@@ -66,7 +66,7 @@ view WriterFields(side: Side) {
       <input
         aria-label="{@role}'s name"
         placeholder={@role}
-        maxlength="40"
+        maxlength={writers.longest_name}
         value={writers.writer(side).name}
         on.input={writers.set_name(side, value)}
       />

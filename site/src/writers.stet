@@ -1,6 +1,7 @@
 // The two writers and their texts, which are kept in this browser.
 import json { Json }
 import storage
+import unicode
 import widgets/toasts
 import ./excerpt { Excerpt, first_excerpt }
 import ./keepsake
@@ -29,6 +30,34 @@ fn restored(cleared: Writer, since: Writer, example: Writer) -> Writer {
   Writer {
     name: if since.name.is_blank() { cleared.name } else { since.name },
     text: joined(cleared.text, since.text),
+  }
+}
+
+pub const longest_name = 40
+
+// The writer, once a sender's text has been brought in from a chat.
+fn with_sender(before: Writer, example: Writer, name: Text, text: Text) -> Writer {
+  claim if before.text == example.text or before.text.is_blank() {
+    result.text == text
+  } else {
+    text.is_blank() or result.text == "{before.text}\n\n{text}"
+  }
+
+  claim if before == example or before.name.is_blank() {
+    result.name == unicode.first_graphemes(name, 40)
+  } else {
+    result.name == before.name
+  }
+
+  // No text of the person's own is lost.
+  claim before.text == example.text
+    or before.text.is_blank()
+    or result.text.starts_with(before.text)
+
+  needs_name = before == example or before.name.is_blank()
+  Writer {
+    name: if needs_name { unicode.first_graphemes(name, longest_name) } else { before.name },
+    text: if before.text == example.text { text } else { joined(before.text, text) },
   }
 }
 
