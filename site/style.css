@@ -240,8 +240,8 @@ aside > section, .lists > section {
   flex-direction: column;
   gap: 0.6rem;
 
-  header { display: flex; align-items: center; justify-content: space-between }
-  h2 { margin: 0; font-size: 1.2rem }
+  header { display: flex; flex-wrap: wrap; gap: 0.3rem; align-items: center; justify-content: end }
+  h2 { margin: 0 auto 0 0; font-size: 1.2rem }
 }
 
 .writer {
@@ -290,6 +290,21 @@ aside > section, .lists > section {
 
   input:hover, input:placeholder-shown { border-color: var(--edge) }
   .length { white-space: nowrap }
+}
+
+/* Adding a chat */
+
+dialog.chat {
+  overflow-wrap: anywhere;
+
+  .drop-zone { display: grid; gap: 0.5rem; justify-items: start; padding: 0; border: 0 }
+  textarea { width: 100%; height: 8rem; field-sizing: fixed; resize: none }
+  .alert { display: grid; gap: 0.3rem; justify-items: start }
+  .list { max-height: 12rem; overflow-y: auto }
+  .list li { flex-wrap: nowrap }
+  .list span { margin-inline-start: auto; white-space: nowrap }
+  .columns { --column-width: 10rem; --gap: 0.75rem }
+  select { width: 100%; min-width: 0 }
 }
 
 /* The lists below the picture */

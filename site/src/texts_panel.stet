@@ -1,16 +1,20 @@
 // The fields that the two texts are pasted into.
 import icons { Icon }
 import uploads
+import ./chat_dialog { ChatDialog }
 import ./keepsake
 import ./vocabulary { Side }
 import ./writers
 
 pub view TextsPanel() {
+  var is_adding_chat = false
+
   <section class="texts" aria-labelledby="texts-title">
     <header>
       <h2 id="texts-title">
         if writers.are_sample { "Sample letters" } else { "The two texts" }
       </h2>
+      <button class="small" on.click={@is_adding_chat = true}>"Add a chat"</button>
       if writers.are_blank {
         <button class="small" on.click={writers.load_sample()}>"Load the sample"</button>
       } else {
@@ -38,6 +42,7 @@ pub view TextsPanel() {
     </label>
     if not keepsake.words_set_aside.is_empty() { <SetAside/> }
   </section>
+  if @is_adding_chat { <ChatDialog on.close={@is_adding_chat = false}/> }
 }
 
 view SetAside() {

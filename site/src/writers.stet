@@ -154,3 +154,7 @@ pub action add_file(side: Side, file: File) {
   before = writer(side).text
   set_text(side, if before == sample(side).text { added } else { joined(before, added) })
 }
+
+pub fn add_sender(side: Side, name: Text, text: Text) {
+  set_writer(side, with_sender(writer(side), sample(side), name, text))
+}

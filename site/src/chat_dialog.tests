@@ -1,0 +1,197 @@
+import test_tabs { BrowserTab, css, role }
+import ./chat_samples { bracketed_chat, dashed_chat, group_chat }
+import ./page_steps { counts_shown, open_ann_and_bo, open_page, open_with, paste_text, settle }
+
+with test_tabs
+
+const nells_letters: Str = embed "letters/nell.txt"
+
+fn paste_chat(tab: BrowserTab, export: Str) {
+  tab.click("Add a chat")
+  tab.paste("The exported chat", export)
+  tab.click("Continue")
+}
+
+fn choose_file(tab: BrowserTab, name: Str, bytes: [u8]) {
+  tab.add_file(name, "text/plain", bytes)
+  tab.type(css("dialog input[type=file]"), name)
+}
+
+fn listed(tab: BrowserTab) -> List<Text> {
+  tab.texts(css("dialog li > *")).chunks(2).map(parts => parts.join(", "))
+}
+
+fn offered(tab: BrowserTab) -> List<Text> {
+  names = tab.texts(css("dialog li b"))
+  ["First writer", "Second writer"].map(
+    label => names[tab.value(role(:field, label)).to_int() else panic("it's a place in the list")]
+  )
+}
+
+fn choose(tab: BrowserTab, label: Str, name: Str) { tab.type(role(:field, label), name) }
+
+// Each writer's name and text.
+fn fields(tab: BrowserTab) -> List<Text> {
+  ["First", "Second"].flat_map(side => [
+    tab.value("{side} writer's name"),
+    tab.value("{side} writer's text"),
+  ])
+}
+
+fn lengths(tab: BrowserTab) -> List<Text> { tab.texts(css(".length")) }
+
+fn quotes(tab: BrowserTab, word: Str) -> List<Text> {
+  tab.click(word)
+  tab.texts(css(".word-card q"))
+}
+
+test "a chat replaces the sample, pasted or as a file from Windows, and outlasts a reload" {
+  set_time_limit(120s)
+  tab = open_page()
+  if each(true, false) {
+    paste_chat(tab, dashed_chat)
+  } else {
+    tab.click("Add a chat")
+    choose_file(tab, "chat.txt", "\u{feff}{dashed_chat.replace("\n", "\r\n")}\r\n".bytes)
+  }
+
+  expect listed(tab) == ["Ann Lee, 3 messages", "Bo, 2 messages"]
+  tab.click("Bring it in")
+  for _ in 0..2 {
+    expect tab.texts(css(".legend li")) == ["Ann Lee", "Both", "Bo"]
+    expect lengths(tab) == ["8 words", "7 words"]
+    tab.type("Rows per page", "25")
+    expect counts_shown(tab) == [
+      "2 0 1", "6:30 1 0", "awww 1 0", "bread 1 1", "home 1 1", "kittens 1 0",
+      "lemons 0 1", "list 0 1", "look 1 0", "shopping 0 1", "soon 1 0",
+    ]
+    expect quotes(tab, "soon") == ["Home soon"]
+    expect quotes(tab, "lemons") == ["Shopping list: bread and 2 lemons"]
+    tab.reload()
+  }
+}
+
+test "of two senders with as many messages, the one who wrote first is the first writer" {
+  set_time_limit(120s)
+  tab = open_page()
+  paste_chat(tab, bracketed_chat)
+  expect listed(tab) == ["Bo, 1 message", "Ann, 1 message"]
+  tab.click("Bring it in")
+  expect fields(tab) == ["Bo", "goodnight moon", "Ann", "the image omitted my ears"]
+}
+
+test "any two different senders can be chosen, and nothing of the others is kept" {
+  set_time_limit(120s)
+  tab = open_page()
+  paste_chat(tab, group_chat)
+  expect listed(tab) == ["Cy, 3 messages", "Ann, 2 messages", "Bo, 1 message"]
+  expect offered(tab) == ["Cy", "Ann"]
+
+  choose(tab, "First writer", "Ann")
+  expect tab.is_disabled("Bring it in") and tab.is_visible("Choose two different senders.")
+  tab.press("enter")
+  expect tab.is_visible("Choose two different senders.")
+
+  choose(tab, "First writer", "Bo")
+  tab.click("Bring it in")
+  settle()
+  expect fields(tab) == ["Bo", "cake", "Ann", "tea\n\nmore tea"]
+  expect lengths(tab) == ["1 word", "3 words"] and counts_shown(tab) == ["cake 1 0", "tea 0 2"]
+  expect not tab.screen().contains("zebra")
+  tab.click("Add a chat")
+  expect tab.value("The exported chat") == ""
+}
+
+test "a chat goes after what's there and keeps a name, and cancelling changes nothing" {
+  set_time_limit(120s)
+  tab = open_with("Dear Bo", "")
+  tab.type("First writer's name", "Annie")
+  tab.type("Second writer's name", "")
+  paste_chat(tab, dashed_chat)
+  tab.click("Cancel")
+  paste_chat(tab, dashed_chat)
+  tab.press("escape")
+  expect fields(tab) == ["Annie", "Dear Bo", "", ""]
+
+  paste_chat(tab, dashed_chat)
+  tab.click("Bring it in")
+  expect lengths(tab) == ["10 words", "7 words"]
+  expect fields(tab) == [
+    "Annie",
+    "Dear Bo\n\nHome soon\n\nbread at 6:30\n\nawww.look  kittens",
+    "Bo",
+    "Shopping list: bread\nand 2 lemons\n\nhome",
+  ]
+}
+
+test "a chat without two senders, or a file that isn't text, is refused with its reason" {
+  set_time_limit(120s)
+  tab = open_page()
+  before = fields(tab)
+  for (export, reason) in [
+    (nells_letters, "No messages were found"),
+    (dashed_chat.lines()[..3].join("\n"), "Only Ann Lee's messages were found"),
+  ] {
+    paste_chat(tab, export)
+    expect tab.is_visible("{reason}, and a keepsake needs two writers.")
+    expect tab.is_visible("31/12/2026, 21:05 - Ann: text") and not tab.is_visible("Bring it in")
+    tab.click("Cancel")
+  }
+
+  tab.click("Add a chat")
+  choose_file(tab, "chat.zip", [80, 75, 3, 4, 255])
+  expect tab.has_text(css("dialog"), "chat.zip couldn't be read as UTF-8 text.")
+  tab.click("Cancel")
+  expect fields(tab) == before and tab.is_visible("Sample letters")
+}
+
+test "what another tab writes while the senders are being chosen isn't lost" {
+  set_time_limit(120s)
+  tab = open_with("sea", "gull")
+  paste_chat(tab, bracketed_chat)
+  paste_text(open_page(), "First writer's text", "sea and tide")
+  tab.click("Bring it in")
+  expect tab.value("First writer's text") == "sea and tide\n\ngoodnight moon"
+}
+
+test "undoing a clear keeps a chat that has been brought in since" {
+  tab = open_with("sea", "gull")
+  tab.click("Clear both")
+  paste_chat(tab, bracketed_chat)
+  tab.click("Bring it in")
+  tab.click("Undo")
+  expect fields(tab) == ["Bo", "sea\n\ngoodnight moon", "Ann", "gull\n\nthe image omitted my ears"]
+}
+
+test "a double click on Continue doesn't skip the choice of writers" {
+  tab = open_with("sea", "gull")
+  tab.click("Add a chat")
+  tab.paste("The exported chat", dashed_chat)
+  tab.double_click("Continue")
+  expect tab.is_visible("Bring it in")
+}
+
+test "a chat can be brought in with just the keyboard" {
+  tab = open_with("", "")
+  tab.press_in("Add a chat", "enter")
+  expect tab.is_focused("The exported chat")
+  tab.paste("The exported chat", group_chat)
+  for key in ["tab", "tab", "tab", "enter"] { tab.press(key) }
+  expect tab.is_focused(role(:field, "First writer"))
+  for key in ["down", "down", "tab", "tab", "tab", "enter"] { tab.press(key) }
+  expect tab.value("First writer's text") == "cake" and tab.is_focused("Add a chat")
+}
+
+test "the dialog fits a phone, with many senders and long names" {
+  set_time_limit(120s)
+  tab = open_ann_and_bo()
+  tab.resize(360, 740)
+  export = List.filled_by(30, i => "1/2/27, 9:05 - {"W".repeat(60)}{i}: hi").join("\n")
+  paste_chat(tab, export)
+  settle()
+  box = tab.bounding_box(css("dialog"))
+  expect box.width <= 360.0 and box.height <= 740.0
+  expect not tab.overflows_horizontally(css("dialog"))
+  tab.click("Bring it in")
+  expect not tab.overflows_horizontally(css("html"))
+}
