@@ -176,7 +176,20 @@ const spy = (() => {
       }
     },
 
+    texts,
     click: (label) => button(label).click(),
+
+    // Chooses a file that has this text, and gives the senders and counts that are then listed.
+    async addChat(text) {
+      this.click("Add a chat")
+      await until(() => document.querySelector("dialog [type=file]"))
+      const field = document.querySelector("dialog [type=file]"), chosen = new DataTransfer()
+      chosen.items.add(new File([text], "chat.txt"))
+      field.files = chosen.files
+      field.dispatchEvent(new Event("change", { bubbles: true }))
+      await until(() => button("Bring it in"))
+      return texts("dialog li > *")
+    },
 
     type(label, value) {
       const field = document.querySelector(`[aria-label="${label}"]`)
