@@ -30,6 +30,12 @@ pub fn senders_in(chat: [Message]) -> List<Sender> {
 
   var senders = Map<Text, Sender>()
   for at, message in chat {
+    invariant every name, sender in senders {
+      sender.name == name and is_true_to(sender, chat[..at])
+    }
+
+    invariant every earlier in 0..at { senders.has(chat[earlier].sender) }
+
     newcomer = Sender { name: message.sender, messages: 0, first_at: at }
     senders.get_or_insert(message.sender, newcomer).messages += 1
   }
