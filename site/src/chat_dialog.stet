@@ -98,10 +98,8 @@ view WriterChoice(chat: List<Message>, on.close) {
 
   fn bring_in() {
     if @first == @second { return }
-    for (side, name) in [
-      (Side.first, @senders[@first].name),
-      (Side.second, @senders[@second].name),
-    ] {
+    for (side, at) in [(Side.first, @first), (Side.second, @second)] {
+      name = @senders[at].name
       writers.add_sender(side, name, text_by(name, chat))
     }
 
