@@ -106,6 +106,23 @@ tab, and are sent nowhere. A blank pad opens on the container that was last draw
   word, and the Turkish "Işık" and "ışık" are two.
 - "Clear both" can be undone for ten seconds, and the texts are then gone, as private letters should
   be. A browser that's killed can lose the last minute's changes.
+- **A zipped export has to be unzipped first.** Only UTF-8 text is read, one file at a time, and only
+  in WhatsApp's two forms. A stamp has to start its line, and its time needs colons and two digits
+  of minutes. So `21.05`, `9:05 p. m.` and another language's AM or PM aren't read as times.
+- **Only the app's English phrases are known.** Another language's, such as `<Medien ausgeschlossen>`,
+  come in as words, unless U+200E marks them in the bracketed form. So do any others, such as
+  `IMG-1.jpg (file attached)`, and `<Media omitted>` with a caption below it. They can be edited out
+  or set aside.
+- A notice that has a colon and a space in it is listed as if it had a sender. Two people with one
+  name are one sender, and one whose name changed is two. A stamped line that was pasted into a
+  message starts a new one. A link with no space before it in Japanese or Thai is within a word.
+- Bringing a chat in has no Undo, and bringing it in twice counts it twice.
+- A browser keeps about five million characters for both texts, which is some 200,000 short
+  messages. A text that doesn't fit is still shown, but the page says that it wasn't saved, and a
+  reload brings back the one before. With 50,000 messages, each key that's typed in a text takes
+  most of a second.
+- Emoji are those of Unicode 17, and the places that it keeps for later ones. They're drawn with the
+  device's font, so one that it lacks is an empty box, and one in color doesn't show whose it is.
 
 ## The rules, and how they're checked
 
@@ -122,9 +139,10 @@ moves none (`scene`).
 boxes, which tests check by plain geometry. That the browser's picture of a word has all its ink, or
 else the one box that's used in its place does, and that the word is painted where it should be.
 Tests read the pixels of saved pictures and of the screen for those, in every ready-made container
-and a drawn one, with long words, tall accents and several scripts. They use the fonts of the
-machine that runs them, so a script that it has no font for is only tried as empty boxes. Which
-strokes make an outline is only tested too, with outlines that are cut up and shuffled at random.
+and a drawn one, with long words, tall accents and several scripts. Emoji are tried in the
+ready-made ones. The tests use the fonts of the machine that runs them, so a script that it has no
+font for is only tried as empty boxes. Which strokes make an outline is only tested too, with
+outlines that are cut up and shuffled at random.
 
 ### Any word that can't fit is listed
 
@@ -147,13 +165,27 @@ twice. No ASCII letter or digit is missed, no word ends between two of them, and
 space or sign other than `' . , :` (`spelling`). From there, each word's count and the text's length
 are exact, and no word is missed or made up. A word is shown in a spelling that a writer used for
 that very word (`vocabulary`). Ranking keeps the counts and the spelling, and has no word twice
-(`ranking`).
+(`ranking`). All of that holds with emoji counted or not.
 
 **Only tested.** The rest of the splitting: what those four signs and the characters beyond ASCII
 do, and which spellings are the same word. Every character in Unicode is tried, and every text of up
 to five characters from a set of ten is compared with a plain model. The figures that the card and
 the table show are only tested too, and so are which word a click picks, which words a name frees
-and the card's quotations.
+and the card's quotations. So is what makes one emoji, which is tried on every character and on
+mixtures of flags, tones and families.
+
+### A chosen sender's words reach their writer, and nothing else from the chat does
+
+**Proved.** Of the messages that were read, a sender's text is just their own, each once, in order
+and with a blank line between. Anyone else's message makes no difference to it. Each sender is listed
+once, with their true count, by that count and then by who wrote first (`senders`). A writer's new
+text is that text, after any of their own that was there. Their name stays, unless it was blank or
+they were the sample (`writers`).
+
+**Only tested.** The reading itself: what's a stamp, a sender, a notice, a link or the app's own
+message. Tests make up chats in which each word is different, and see where each one ends up. That
+the dialog passes on the two senders who were chosen, that cancelling changes nothing, and that
+nothing else is left on the page or in storage.
 
 ### A very long word never makes another word smaller
 
@@ -198,25 +230,29 @@ for reduced motion, they go straight to their places.
 
 The page is in site/src, with each file's tests beside it. test/settled-words.mjs opens the built
 site in Chromium with two long texts, notes each word that's painted, and checks its pixels, color
-and size. test/long-words.mjs compares the sizes with and without a very long word. They're
-JavaScript because a page test can't watch a canvas being painted.
+and size. test/long-words.mjs compares the sizes with and without a very long word.
+test/emoji.mjs checks the pixels of emoji, on the screen and in the saved picture. They're JavaScript
+because a page test can't watch a canvas being painted. test/long-chat.mjs times 50,000 messages, and
+looks through the browser's real storage.
 
 | Job | Files |
 |-|-|
-| From texts to weighted words | `spelling`, `vocabulary`, `rates`, `ranking`, `little_words`, `excerpt` |
+| From a chat to two texts | `stamp`, `chat`, `senders` |
+| From texts to weighted words | `spelling`, `emoji`, `vocabulary`, `rates`, `ranking`, `little_words`, `excerpt` |
 | From a drawing to a grid | `geometry`, `silhouette`, `shapes`, `sketch`, `loops`, `room` |
 | Packing, in a worker | `ink`, `sizing`, `spots`, `packing`, `board`, `picture` |
 | The proof that no word is lost | `accounting` |
 | Motion | `scene`, `pour`, `player` |
 | The canvas | `lettering`, `paint`, `surface`, `print` |
 | State | `writers`, `keepsake`, `arranger` |
-| Views | `app`, `stage`, `shelf`, `controls`, `sketchpad`, `word_card`, `texts_panel`, `word_lists` |
+| Views | `app`, `stage`, `shelf`, `controls`, `sketchpad`, `word_card`, `texts_panel`, `chat_dialog`, `word_lists` |
 
-The page uses Stet's look, data table, uploads, toasts, icons and undo. It leaves out three parts
-that might have fitted:
+The page uses Stet's look, data table, uploads, dialog, toasts, icons and undo. It leaves out these
+parts, which might have fitted:
 
 - **extra/zoomable**, because a drag on the picture already draws or scrolls the page. The canvas
   has spare pixels for the browser's own zoom.
 - **Tooltips**, because they belong to elements, and the words are painted on a canvas. The card
   beside the picture does their job, and works by touch.
-- **Dialogs**, because clearing the texts or wiping a drawing can be undone, so nothing has to ask.
+- **A combobox and a data table for a chat's senders**, because there are usually two, in an order
+  that's fixed. A plain list and the browser's own selects do, and suit a phone.
