@@ -57,28 +57,28 @@ tab, and are sent nowhere. A blank pad opens on the container that was last draw
 
 ### With Count emoji on
 
-- It's off until it's chosen. Each emoji is then a word like any other, even when it touches a letter
-  or another emoji. It keeps its own colors, if the font gives it any.
-- A flag, a joined family or an emoji with a skin tone is one word, and different tones are different
-  words. U+FE0F and U+FE0E, which ask for color or for none, make no difference.
-- Digits, #, *, ©, ® and ™ aren't emoji. So a keycap reads the same either way: 7️⃣ is a number, which
-  joins the letters and digits that it touches, and #️⃣ is no word.
+- It's off until it's chosen. Each emoji is then a word like any other, even when it touches a
+  letter or another emoji. It keeps its own colors, if the font gives it any.
+- A flag, a joined family or an emoji with a skin tone is one word, and different tones are
+  different words. U+FE0F and U+FE0E, which ask for color or for none, make no difference.
+- Digits, #, *, ©, ® and ™ aren't emoji. So a keycap reads the same either way: 7️⃣ is a number,
+  which joins the letters and digits that it touches, and #️⃣ is no word.
 
 ## How it reads a chat
 
 - A message starts on a line like `31/12/2026, 21:05 - Ann: text` or
   `[31/12/2026, 21:05:09] Ann: text`. The date is any three numbers parted by `/`, `.` or `-`. The
-  comma and the seconds are optional, and AM or PM may follow a space. Any kind of space will do, and
-  invisible marks before the sender and Windows line endings make no difference.
+  comma and the seconds are optional, and AM or PM may follow a space. Any kind of space will do,
+  and invisible marks before the sender and Windows line endings make no difference.
 - The sender runs to the first colon that's followed by a space or the line's end. A stamped line
   with no sender is a notice, and is dropped. A line with no stamp belongs to the message or notice
   above, and lines before the first stamp are dropped.
 - A closing `<This message was edited>` is taken out. A message that's then just `<Media omitted>`,
   `This message was deleted` or `You deleted this message` is dropped. So is one in the bracketed
   form whose text starts with the invisible U+200E.
-- A link is taken out, from `http://`, `https://` or `www.` to the next space or line break. It can be
-  in any case, and has to start where a word does, so "awww.look" stays. Blanks at a message's ends
-  are trimmed, and one with nothing else left is dropped. Dropped messages count for nothing.
+- A link is taken out, from `http://`, `https://` or `www.` to the next space or line break. It can
+  be in any case, and has to start where a word does, so "awww.look" stays. Blanks at a message's
+  ends are trimmed, and one with nothing else left is dropped. Dropped messages count for nothing.
 - The senders are listed by their numbers of messages, and ties go to whoever wrote first. The top
   two are offered, and any two different ones can be chosen. With fewer than two, the page says why
   it can't go on. Nothing changes until **Bring it in** is pressed.
@@ -106,13 +106,13 @@ tab, and are sent nowhere. A blank pad opens on the container that was last draw
   word, and the Turkish "Işık" and "ışık" are two.
 - "Clear both" can be undone for ten seconds, and the texts are then gone, as private letters should
   be. A browser that's killed can lose the last minute's changes.
-- **A zipped export has to be unzipped first.** Only UTF-8 text is read, one file at a time, and only
-  in WhatsApp's two forms. A stamp has to start its line, and its time needs colons and two digits
-  of minutes. So `21.05`, `9:05 p. m.` and another language's AM or PM aren't read as times.
-- **Only the app's English phrases are known.** Another language's, such as `<Medien ausgeschlossen>`,
-  come in as words, unless U+200E marks them in the bracketed form. So do any others, such as
-  `IMG-1.jpg (file attached)`, and `<Media omitted>` with a caption below it. They can be edited out
-  or set aside.
+- **A zipped export has to be unzipped first.** Only UTF-8 text is read, one file at a time, and
+  only in WhatsApp's two forms. A stamp has to start its line, and its time needs colons and two
+  digits of minutes. So `21.05`, `9:05 p. m.` and another language's AM or PM aren't read as times.
+- **Only the app's English phrases are known.** Another language's, such as
+  `<Medien ausgeschlossen>`, come in as words, unless U+200E marks them in the bracketed form. So do
+  any others, such as `IMG-1.jpg (file attached)`, and `<Media omitted>` with a caption below it.
+  They can be edited out or set aside.
 - A notice that has a colon and a space in it is listed as if it had a sender. Two people with one
   name are one sender, and one whose name changed is two. A stamped line that was pasted into a
   message starts a new one. A link with no space before it in Japanese or Thai is within a word.
@@ -177,10 +177,10 @@ mixtures of flags, tones and families.
 ### A chosen sender's words reach their writer, and nothing else from the chat does
 
 **Proved.** Of the messages that were read, a sender's text is just their own, each once, in order
-and with a blank line between. Anyone else's message makes no difference to it. Each sender is listed
-once, with their true count, by that count and then by who wrote first (`senders`). A writer's new
-text is that text, after any of their own that was there. Their name stays, unless it was blank or
-they were the sample (`writers`).
+and with a blank line between. Anyone else's message makes no difference to it. Each sender is
+listed once, with their true count, by that count and then by who wrote first (`senders`). A
+writer's new text is that text, after any of their own that was there. Their name stays, unless it
+was blank or they were the sample (`writers`).
 
 **Only tested.** The reading itself: what's a stamp, a sender, a notice, a link or the app's own
 message. Tests make up chats in which each word is different, and see where each one ends up. That
@@ -230,10 +230,10 @@ for reduced motion, they go straight to their places.
 
 The page is in site/src, with each file's tests beside it. test/settled-words.mjs opens the built
 site in Chromium with two long texts, notes each word that's painted, and checks its pixels, color
-and size. test/long-words.mjs compares the sizes with and without a very long word.
-test/emoji.mjs checks the pixels of emoji, on the screen and in the saved picture. They're JavaScript
-because a page test can't watch a canvas being painted. test/long-chat.mjs times 50,000 messages, and
-looks through the browser's real storage.
+and size. test/long-words.mjs compares the sizes with and without a very long word. test/emoji.mjs
+checks the pixels of emoji, on the screen and in the saved picture. They're JavaScript because a
+page test can't watch a canvas being painted. test/long-chat.mjs times 50,000 messages, and looks
+through the browser's real storage.
 
 | Job | Files |
 |-|-|

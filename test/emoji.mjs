@@ -1,5 +1,5 @@
 #!/usr/bin/env node
-// Checks the pixels of each emoji that the built site paints, on the screen and in the saved picture.
+// Checks the pixels of each emoji that the built site paints, on the screen and in a saved picture.
 import assert from "node:assert/strict"
 import { readFile } from "node:fs/promises"
 import { withSite } from "./chromium.mjs"
@@ -51,8 +51,8 @@ await withSite(process.env.SITE, async (open) => {
 
   run = await openWith(textOf(0), textOf(1))
   for (const container of ["Cat", "Teapot", "Heart", "Whale"]) {
-    const step = container === "Cat" ? "spy.settled()" : `spy.after(() => spy.click("${container}"))`
-    const shown = await check(container, run, step, crowd)
+    const pour = `spy.after(() => spy.click("${container}"))`
+    const shown = await check(container, run, container === "Cat" ? "spy.settled()" : pour, crowd)
     assert.ok(shown.length > 100 && awkward.every((it) => shown.includes(it)))
   }
 
