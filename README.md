@@ -20,6 +20,7 @@ in Chromium.
   as lines, such as whiskers. With the keyboard, the arrows move a pen, Space marks a corner and
   Enter ends the stroke.
 - Move the slider between **What they share** and **Their favorites**.
+- For a small print, such as a mug or a card, choose fewer **Words in the picture**.
 - Pick a word, in the picture or the table, to see its counts and where each writer first used it.
   **Let go** undims the others, and **Set aside** takes it out of the picture.
 - **Save the picture** downloads a PNG that's 2,800 pixels wide.
@@ -63,6 +64,23 @@ tab, and are sent nowhere. A blank pad opens on the container that was last draw
   different words. U+FE0F and U+FE0E, which ask for color or for none, make no difference.
 - Digits, #, *, ©, ® and ™ aren't emoji. So a keycap reads the same either way: 7️⃣ is a number,
   which joins the letters and digits that it touches, and #️⃣ is no word.
+
+### With fewer words in the picture
+
+- **Words in the picture** is All until 200, 100, 50 or 25 is chosen. The picture then keeps that
+  many words, those that the two writers use most, or all of them if there are no more than that.
+- **"Use most" goes by the sum of a word's two rates,** and not by its counts, so that the longer
+  text gains no advantage. A tie goes to the earlier word in the alphabet, as in the table. So the
+  kept words are the table's first rows, as it's ordered with the slider in the middle.
+- The same words are kept wherever the slider is, and in every container. The slider still sizes
+  them, and they fill the container as if they were the only words.
+- A skipped or set-aside word takes no place, so the next word comes in. A counted emoji takes a
+  place like any word. So does a very long word, which still has no say in the other kept words'
+  sizes. A kept word that doesn't fit is listed, and isn't replaced.
+- The rest are left off, on the screen and in the saved picture. They aren't listed as not fitting,
+  and the caption says how many there are. The table still has them, and picking one there shows its
+  card. With nothing picked, the card has the largest kept word.
+- The choice changes no count, no text's length and no word's owner.
 
 ## How it reads a chat
 
