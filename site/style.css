@@ -262,6 +262,14 @@ aside > section, .lists > section {
   }
 }
 
+.word-limit {
+  display: flex;
+  gap: 0.6rem;
+  align-items: center;
+
+  select { width: auto }
+}
+
 .set-aside {
   display: flex;
   flex-wrap: wrap;

@@ -22,7 +22,7 @@ var is_out_of_date = false
 pub live is_busy = catch_up.running
 
 task notice_changes {
-  restart on keepsake.words, keepsake.silhouette
+  restart on keepsake.kept_words, keepsake.silhouette
 
   @is_out_of_date = true
   catch_up()
@@ -35,7 +35,7 @@ action catch_up() {
 
   while @is_out_of_date {
     @is_out_of_date = false
-    (words, silhouette) = (copy keepsake.words, copy keepsake.silhouette)
+    (words, silhouette) = (copy keepsake.kept_words, copy keepsake.silhouette)
     @picture = await fill(words, silhouette)
   }
 }

@@ -1,6 +1,7 @@
 // What the person has chosen, and the words that follow from it.
 import json { Json }
 import storage
+import ./keeping { WordLimit, keep, most_used }
 import ./little_words { little_words_for }
 import ./ranking { rank }
 import ./rates { Emphasis }
@@ -25,6 +26,7 @@ data Choices {
   emphasis: Emphasis = 50,
   skips_little_words: Bool = true,
   counts_emoji: Bool = false,
+  word_limit: WordLimit = :unlimited,
   set_aside: List<Text> = [],
 }
 
@@ -36,6 +38,7 @@ live saved_drawing = storage.slot("drawing", Sketch {})
 pub live emphasis = @choices.value.emphasis
 pub live skips_little_words = @choices.value.skips_little_words
 pub live counts_emoji = @choices.value.counts_emoji
+pub live word_limit = @choices.value.word_limit
 pub live drawing = @saved_drawing.value
 pub live containers = Container.all.filter(it => it != :drawn or @drawing.can_hold_words())
 
@@ -52,6 +55,10 @@ live little_words = little_words_for(Side.all.map(side => writers.writer(side).n
 live skipped = Set.of(@words_set_aside + if @skips_little_words { @little_words } else { [] })
 pub live words = rank(writers.vocabulary, @emphasis, @skipped)
 
+// The table has all those words, and the picture only these.
+live most_used_words = most_used(writers.vocabulary, @skipped, @word_limit.count)
+pub live kept_words = keep(@words, @most_used_words)
+
 pub fn silhouette_of(chosen: Container) -> Silhouette {
   match chosen {
     :cat => shapes.cat
@@ -66,6 +73,7 @@ pub fn choose(chosen: Container) { @choices.change(it => it.container = chosen) 
 pub fn set_emphasis(chosen: Emphasis) { @choices.change(it => it.emphasis = chosen) }
 pub fn skip_little_words(skips: Bool) { @choices.change(it => it.skips_little_words = skips) }
 pub fn count_emoji(counts: Bool) { @choices.change(it => it.counts_emoji = counts) }
+pub fn limit_words(limit: WordLimit) { @choices.change(it => it.word_limit = limit) }
 
 pub fn use_drawing(sketch: Sketch) {
   @saved_drawing.set(sketch)

@@ -24,6 +24,24 @@ pub fn open_with(first_text: Text, second_text: Text) -> BrowserTab {
 
 pub fn open_ann_and_bo() -> BrowserTab { open_with(anns_text, bos_text) }
 
+// The words "a01" to "a15", say.
+pub fn numbered(letter: Str, from: Int, to: Int) -> List<Text> {
+  List.filled_by(to - from + 1, i => "{letter}{(from + i).zero_pad(2)}")
+}
+
+// Each text has 26 words before `extra`, and together they have 35 different ones.
+pub fn open_tea_and_jam(extra: Str = "") -> BrowserTab {
+  open_with(
+    "{"home ".repeat(4)}{"tea ".repeat(6)}cat {numbered("a", 1, 15).join(" ")} {extra}",
+    "{"home ".repeat(4)}{"jam bun ".repeat(3)}cat {numbered("b", 1, 15).join(" ")} {extra}",
+  )
+}
+
+pub fn choose_limit(tab: BrowserTab, label: Str) {
+  tab.type("Words in the picture", label)
+  settle()
+}
+
 fn show_page(tab: BrowserTab) -> BrowserTab {
   tab.resize(1280, 900)
   tab.visit("/")

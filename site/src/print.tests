@@ -1,6 +1,9 @@
 import json
 import test_tabs { BrowserTab, css, wait }
-import ./page_steps { anns_text, bos_text, open_ann_and_bo, open_page, open_with, settle }
+import ./page_steps {
+  anns_text, bos_text, choose_limit, numbered, open_ann_and_bo, open_page, open_tea_and_jam,
+  open_with, settle,
+}
 import ./png_reader { Bitmap, read_png }
 import ./sketch { Dot, Sketch }
 import ./spelling { is_very_long }
@@ -211,6 +214,24 @@ test "a picture that's saved before or during a pour, or with a word picked, is 
   tab.reload()
   settle()
   expect saved_png(tab) == during and during == at_once
+}
+
+test "25 words are saved just as they'd be with the rest set aside, and All brings those back" {
+  set_time_limit(180s)
+  tab = open_tea_and_jam()
+  with_all = saved_png(tab)
+  choose_limit(tab, "50")
+  expect saved_png(tab) == with_all
+
+  // The words haven't been packed again when this one is asked for.
+  tab.type("Words in the picture", "25")
+  with_fewer = saved_png(tab)
+  expect with_fewer != with_all
+  choose_limit(tab, "All")
+  expect saved_png(tab) == with_all
+
+  tab.store(:local, "choices", "\{\"set_aside\": {json.encode(numbered("b", 6, 15))}}")
+  expect saved_png(tab) == with_fewer
 }
 
 test "the longest names stay within the saved picture's margins" {

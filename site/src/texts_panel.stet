@@ -2,6 +2,7 @@
 import icons { Icon }
 import uploads
 import ./chat_dialog { ChatDialog }
+import ./keeping { WordLimit }
 import ./keepsake
 import ./vocabulary { Side }
 import ./writers
@@ -39,6 +40,12 @@ pub view TextsPanel() {
         on.change={keepsake.count_emoji(checked)}
       />
       "Count emoji"
+    </label>
+    <label class="word-limit">
+      "Words in the picture"
+      <select value={keepsake.word_limit} on.change={keepsake.limit_words(value)}>
+        for limit in WordLimit.all { <option value={limit.name}>{limit.label}</option> }
+      </select>
     </label>
     if not keepsake.words_set_aside.is_empty() { <SetAside/> }
   </section>
