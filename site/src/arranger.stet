@@ -16,13 +16,16 @@ const words_at_first = 800
 // It's none until the first one is ready.
 pub var picture: Picture? = none
 
+// This changes with the picture, so that a caption never mixes old numbers with new ones.
+pub var left_off_count = 0
+
 var ruler = Ruler()
 var is_out_of_date = false
 
 pub live is_busy = catch_up.running
 
 task notice_changes {
-  restart on keepsake.kept_words, keepsake.silhouette
+  restart on keepsake.kept_words, keepsake.left_off_count, keepsake.silhouette
 
   @is_out_of_date = true
   catch_up()
@@ -36,7 +39,9 @@ action catch_up() {
   while @is_out_of_date {
     @is_out_of_date = false
     (words, silhouette) = (copy keepsake.kept_words, copy keepsake.silhouette)
+    left_off = keepsake.left_off_count
     @picture = await fill(words, silhouette)
+    @left_off_count = left_off
   }
 }
 

@@ -75,6 +75,8 @@ pub view Caption() {
       } else {
         "Every word is being skipped."
       }
+      left_off = arranger.left_off_count
+      if left_off > 0 { " Another {left_off.with_noun("is", "are")} left off." }
     }
   </p>
 }

@@ -58,6 +58,7 @@ pub live words = rank(writers.vocabulary, @emphasis, @skipped)
 // The table has all those words, and the picture only these.
 live most_used_words = most_used(writers.vocabulary, @skipped, @word_limit.count)
 pub live kept_words = keep(@words, @most_used_words)
+pub live left_off_count = @words.size - @kept_words.size
 
 pub fn silhouette_of(chosen: Container) -> Silhouette {
   match chosen {
