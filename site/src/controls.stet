@@ -12,9 +12,9 @@ table describe(emphasis: Emphasis) -> Str {
   100     => "Words grow with how much more one writer uses them."
 }
 
-// At either end of the slider, every word can weigh nothing, and they're then all one size.
+// At either end of the slider, every kept word can weigh nothing, and they're then all one size.
 fn meaning() -> Str {
-  if keepsake.words.first()?.weight != 0 { return describe(keepsake.emphasis) }
+  if keepsake.kept_words.first()?.weight != 0 { return describe(keepsake.emphasis) }
   if keepsake.emphasis == 0 {
     "None of these words is in both texts, so none stands out."
   } else {

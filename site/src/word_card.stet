@@ -22,10 +22,10 @@ pub fn bring_up(word: Text) {
   Window.focus("word-card")
 }
 
-// With no word singled out, the card has the largest.
+// With no word singled out, the card has the largest that's kept.
 pub view WordCard() {
-  live featured =
-    keepsake.words.first_where(ranked => ranked.word == @singled_out) else keepsake.words.first()
+  live featured = keepsake.words.first_where(ranked => ranked.word == @singled_out)
+    else keepsake.kept_words.first()
 
   if @featured is some(ranked) {
     leaning = ranked.rates.leaning()
