@@ -166,6 +166,8 @@ const spy = (() => {
 
     // Saves the picture, in which not even the pixels next to a word's may be another's.
     async saved() {
+      // The button takes no press until the last picture has been encoded.
+      await until(() => button("Save the picture").ariaBusy !== "true")
       print = undefined
       button("Save the picture").click()
       await until(() => print)
@@ -194,6 +196,12 @@ const spy = (() => {
     type(label, value) {
       const field = document.querySelector(`[aria-label="${label}"]`)
       Object.assign(field, { value }).dispatchEvent(new Event("input", { bubbles: true }))
+    },
+
+    limitWords(label) {
+      const field = document.querySelector(".word-limit select")
+      field.value = [...field.options].find((it) => it.text === label).value
+      field.dispatchEvent(new Event("change", { bubbles: true }))
     },
 
     reduceMotion() {
