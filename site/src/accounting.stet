@@ -1,6 +1,7 @@
 // Follows each word from the vocabulary to the finished picture, by the steps that the page takes.
 import ./board { Placed }
 import ./ink { Ink }
+import ./keeping { is_in_play, keep, most_used }
 import ./packing { pack, times_asked, times_packed }
 import ./picture { Picture, Sprite, pieces_for }
 import ./ranking { Ranked, left_out, rank, times_among, words_to_try }
@@ -9,36 +10,50 @@ import ./room { Room }
 import ./silhouette { Silhouette }
 import ./vocabulary { Vocabulary }
 
-// A word of the texts that isn't skipped is in the picture or in the list, and never in both or in
-// either twice. Nothing else is in either. That holds however many words were tried.
+// With no limit, that's every word of the texts that isn't skipped. Neither the slider nor the
+// container has a say.
+spec fn is_kept(word: Text, vocabulary: Vocabulary, skipped: Set<Text>, kept: Set<Text>?) -> Bool {
+  if kept is some(only) { only.has(word) } else { is_in_play(word, vocabulary, skipped) }
+}
+
+// A kept word is in the picture or in the list, and never in both or in either twice. Nothing else
+// is in either. That holds however many words were tried.
 pub proof fn every_word_is_shown_once(
   vocabulary: Vocabulary,
   emphasis: Emphasis,
   skipped: Set<Text>,
+  limit: Size?,
   silhouette: Silhouette,
   room: Room,
   count: Int,
   inks: [Ink],
   word: Text,
 ) {
-  claim if rank(vocabulary, emphasis, skipped) returns words
+  claim if rank(vocabulary, emphasis, skipped) returns all_words
+      and most_used(vocabulary, skipped, limit) returns kept
+      and keep(all_words, kept) returns words
       and words_to_try(words, count) returns tried
       and inks.size == tried.size
       and pieces_for(tried, inks) returns pieces
       and pack(room, pieces) returns placed
       and Picture.of(silhouette, words, tried, inks, placed) returns picture {
     picture.sprites.count(sprite => sprite.word == word) + times_among(picture.left_out, word)
-      == if vocabulary.terms.has(word) and not skipped.has(word) { 1 } else { 0 }
+      == if is_kept(word, vocabulary, skipped, kept) { 1 } else { 0 }
   }
 
-  if rank(vocabulary, emphasis, skipped) returns words
+  if rank(vocabulary, emphasis, skipped) returns all_words
+      and most_used(vocabulary, skipped, limit) returns kept
+      and keep(all_words, kept) returns words
       and words_to_try(words, count) returns tried
       and inks.size == tried.size
       and pieces_for(tried, inks) returns pieces
       and pack(room, pieces) returns placed
       and Picture.of(silhouette, words, tried, inks, placed) returns picture {
-    prove times_among(words, word) <= 1
-    prove (times_among(words, word) == 1) == (vocabulary.terms.has(word) and not skipped.has(word))
+    prove times_among(all_words, word) <= 1
+    prove (times_among(all_words, word) == 1) == is_in_play(word, vocabulary, skipped)
+    prove times_among(words, word)
+      == if kept is some(only) and not only.has(word) { 0 } else { times_among(all_words, word) }
+    prove (times_among(words, word) == 1) == is_kept(word, vocabulary, skipped, kept)
     prove times_asked(pieces, word) <= times_among(tried, word)
     sprites_count_as_packed(picture.sprites, placed, word)
     left_out_unless_packed(words, placed, word)

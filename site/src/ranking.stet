@@ -22,6 +22,12 @@ pub spec fn has_no_repeats(words: [Ranked]) -> Bool {
   }
 }
 
+spec fn goes_before(ranked: Ranked, other: Ranked) -> Bool {
+  if ranked.weight != other.weight { return ranked.weight > other.weight }
+  (rate, other_rate) = (ranked.rates.combined(), other.rates.combined())
+  if rate != other_rate { rate > other_rate } else { ranked.word < other.word }
+}
+
 // Every word that isn't skipped, the heaviest first. Ties go by rate and then by spelling, so that
 // a text's length has no say in those either.
 pub fn rank(vocabulary: Vocabulary, emphasis: Emphasis, skipped: Set<Text>) -> List<Ranked> {
@@ -35,6 +41,9 @@ pub fn rank(vocabulary: Vocabulary, emphasis: Emphasis, skipped: Set<Text>) -> L
 
   claim has_no_repeats(result)
   claim every i in 1..result.size { result[i - 1].weight >= result[i].weight }
+  claim every later in 0..result.size {
+    every earlier in 0..later { goes_before(result[earlier], result[later]) }
+  }
 
   var words = List<Ranked>()
   for word, term in vocabulary.terms {
