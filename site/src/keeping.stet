@@ -58,6 +58,7 @@ pub fn most_used(vocabulary: Vocabulary, skipped: Set<Text>, limit: Size?) -> Se
       and ranked.weight == 50 * usage(ranked.word, vocabulary)
   }
 
+  // So the ranking's order is the order of use, and the kept words are the start of it.
   prove every later in 0..words.size {
     every earlier in 0..later { is_ahead(words[earlier].word, words[later].word, vocabulary) }
   }
