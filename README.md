@@ -122,6 +122,10 @@ tab, and are sent nowhere. A blank pad opens on the container that was last draw
   can be listed though it might have squeezed in.
 - Splitting and case don't depend on the language. So Thai isn't split, "Maße" and "Masse" are one
   word, and the Turkish "Işık" and "ışık" are two.
+- Ties go by the characters' order in Unicode, in the table and for the last place in a picture.
+  That's the alphabet for a to z, but "10" is before "9", and "été" and emoji are after "zoo".
+- With a number of words chosen, setting a very long word aside lets the next word in, which can
+  change the others' sizes.
 - "Clear both" can be undone for ten seconds, and the texts are then gone, as private letters should
   be. A browser that's killed can lose the last minute's changes.
 - **A zipped export has to be unzipped first.** Only UTF-8 text is read, one file at a time, and
@@ -164,17 +168,30 @@ outlines that are cut up and shuffled at random.
 
 ### Any word that can't fit is listed
 
-**Proved.** Each counted word that isn't skipped is either in the picture or in its list of those
-left out, just once, and nothing else is in either (`accounting`, which follows a word through
-`ranking`, `packing` and `picture`). When the motion stops, the scene has all the words of the last
-picture that it was given (`player`). Painting a scene hands each of its words to the routine that
-writes one, and makes no extra call (`paint`).
+**Proved.** Each kept word is either in the picture or in its list of those that didn't fit, just
+once, and nothing else is in either. On All, that's each counted word that isn't skipped
+(`accounting`, which follows a word through `ranking`, `keeping`, `packing` and `picture`). When the
+motion stops, the scene has all the words of the last picture that it was given (`player`). Painting
+a scene hands each of its words to the routine that writes one, and makes no extra call (`paint`).
 
 **Only tested.** That the page joins those steps up, since a proof can't follow them into the
 worker: `arrange` has a tested claim, which page tests check on each picture. That a word which is
 written can be seen, and that "Show all" lists every word, which is tried with over 7,000. That the
 search finds room at all, tail included, misses no spot that it should try, and leaves no bare patch
 while words are listed. A packing that placed no word would pass every proof.
+
+### A picture with fewer words keeps those that are used most
+
+**Proved.** No more words are kept than the limit, and none that's skipped. Another word is only
+left off if every place is taken, each by a word whose rates add up to more, or to the same if it's
+earlier in order. Keeping changes no word's counts, rates or weight, nor their order, and with no
+limit it changes nothing at all (`keeping`). The slider and the container have no say in which words
+are kept (`accounting`).
+
+**Only tested.** That each choice gives the limit that it names, is stored, and reaches the picture.
+The caption's numbers, the card, and that the table and the lengths stay as they were. That the kept
+words are laid out just as they would be with the rest set aside, and that repeating a text keeps
+the same words.
 
 ### Displayed counts match the texts exactly
 
@@ -249,14 +266,15 @@ for reduced motion, they go straight to their places.
 The page is in site/src, with each file's tests beside it. test/settled-words.mjs opens the built
 site in Chromium with two long texts, notes each word that's painted, and checks its pixels, color
 and size. test/long-words.mjs compares the sizes with and without a very long word. test/emoji.mjs
-checks the pixels of emoji, on the screen and in the saved picture. They're JavaScript because a
-page test can't watch a canvas being painted. test/long-chat.mjs times 50,000 messages, and looks
-through the browser's real storage.
+checks the pixels of emoji, on the screen and in the saved picture, and test/fewer-words.mjs which
+words are in both when a number is chosen. They're JavaScript because a page test can't watch a
+canvas being painted. test/long-chat.mjs times 50,000 messages, and looks through the browser's real
+storage.
 
 | Job | Files |
 |-|-|
 | From a chat to two texts | `stamp`, `chat`, `senders` |
-| From texts to weighted words | `spelling`, `emoji`, `vocabulary`, `rates`, `ranking`, `little_words`, `excerpt` |
+| From texts to weighted words | `spelling`, `emoji`, `vocabulary`, `rates`, `ranking`, `keeping`, `little_words`, `excerpt` |
 | From a drawing to a grid | `geometry`, `silhouette`, `shapes`, `sketch`, `loops`, `room` |
 | Packing, in a worker | `ink`, `sizing`, `spots`, `packing`, `board`, `picture` |
 | The proof that no word is lost | `accounting` |
@@ -274,3 +292,4 @@ parts, which might have fitted:
   beside the picture does their job, and works by touch.
 - **A combobox and a data table for a chat's senders**, because there are usually two, in an order
   that's fixed. A plain list and the browser's own selects do, and suit a phone.
+- **A combobox for Words in the picture**, because five fixed choices need no search.
