@@ -148,114 +148,116 @@ tab, and are sent nowhere. A blank pad opens on the container that was last draw
 
 ## The rules, and how they're checked
 
+Only a part of each rule is proved, and the proofs are about the separate steps, such as counting
+and packing. For every rule, it's only tested that the page gives those steps the right texts and
+choices, joins them up, and shows their answers. The names in brackets are files in site/src.
+
 ### Settled words never overlap or cross the outline
 
-**Proved.** On a grid of 500 by 380 cells, every packed word has some cells, all of them are open,
-and no other word has any of them. They're the cells that were worked out from the ink that came
-with that word, at its size and angle (`board`, `packing`, `spots`). The boxes that are traced from
-a picture of a word hold each of its pixels that's at least a sixteenth opaque (`ink`). A settled
-word is given the place, size and angle that it was packed at (`picture`, `player`), and picking one
-moves none (`scene`).
+**Proved.** The picture is divided into 500 by 380 cells, and each word is given cells that are
+worked out from its shape, size and angle. No two words share a cell, and each has only cells that
+are marked as inside the container (`board`, `packing`, `spots`). A settled word keeps the place,
+size and angle that it was packed at (`picture`, `player`), and picking one moves none (`scene`).
+Tracing a word's shape from its pixels misses none that's at least a sixteenth opaque (`ink`).
 
-**Only tested.** That the open cells are inside the outline, and that a word's cells cover its
-boxes, which tests check by plain geometry. That the browser's picture of a word has all its ink, or
-else the one box that's used in its place does, and that the word is painted where it should be.
-Tests read the pixels of saved pictures and of the screen for those, in every ready-made container
-and a drawn one, with long words, tall accents and several scripts. Emoji are tried in the
-ready-made ones. The tests use the fonts of the machine that runs them, so a script that it has no
-font for is only tried as empty boxes. Which strokes make an outline is only tested too, with
-outlines that are cut up and shuffled at random.
+**Only tested.** That the cells match what's painted: the marked ones lie inside the outline, and a
+word's cells cover all its ink. Tests check that by plain geometry, and by reading the pixels of the
+screen and of saved pictures. They try long words, tall accents and several scripts in every
+ready-made container and a drawn one, and emoji in the ready-made ones. A script that the test
+machine has no font for is only tried as empty boxes. Which strokes make an outline is only tested
+too, with outlines that are cut up and shuffled at random.
 
 ### Any word that can't fit is listed
 
-**Proved.** Each kept word is either in the picture or in its list of those that didn't fit, just
-once, and nothing else is in either. On All, that's each counted word that isn't skipped
-(`accounting`, which follows a word through `ranking`, `keeping`, `packing` and `picture`). When the
-motion stops, the scene has all the words of the last picture that it was given (`player`). Painting
-a scene hands each of its words to the routine that writes one, and makes no extra call (`paint`).
+**Proved.** Each kept word is either in the picture or listed as not fitting, just once, and no
+other word is in either. On All, every word is kept unless it's skipped or set aside (`accounting`).
+Once the motion stops, each word of the latest picture is sent to be painted, once (`player`,
+`paint`).
 
-**Only tested.** That the page joins those steps up, since a proof can't follow them into the
-worker: `arrange` has a tested claim, which page tests check on each picture. That a word which is
-written can be seen, and that "Show all" lists every word, which is tried with over 7,000. That the
-search finds room at all, tail included, misses no spot that it should try, and leaves no bare patch
-while words are listed. A packing that placed no word would pass every proof.
+**Only tested.** That words find room at all: a picture that listed every word would pass the
+proofs. Tests check that the tail is filled, that the search misses no spot that it should try, and
+that no bare patch is left while words are listed. They also check that a painted word can be seen,
+and that "Show all" lists every word, with over 7,000.
 
 ### A picture with fewer words keeps those that are used most
 
-**Proved.** No more words are kept than the limit, and none that's skipped. Another word is only
-left off if every place is taken, each by a word whose rates add up to more, or to the same if it's
-earlier in order. Keeping changes no word's counts, rates or weight, nor their order, and with no
-limit it changes nothing at all (`keeping`). The slider and the container have no say in which words
-are kept (`accounting`).
+**Proved.** No more words are kept than the limit, and none that's skipped or set aside. Any other
+word is only left off if every place is taken by a word that's used more, going by the sum of its
+two rates, or that wins a tie with it. The limit changes no word's counts, rates or weight, and with
+no limit every word stays (`keeping`). The slider and the container have no say in which words are
+kept (`accounting`).
 
-**Only tested.** That each choice gives the limit that it names, is stored, and reaches the picture.
-The caption's numbers, the card, and that the table and the lengths stay as they were. That the kept
-words are laid out just as they would be with the rest set aside, and that repeating a text keeps
-the same words.
+**Only tested.** That each choice gives the limit that it names, and is stored. The caption's
+numbers, the card, and that the table and the lengths stay as they were. That the kept words are
+laid out just as they would be with the rest set aside, and that repeating a text keeps the same
+words.
 
 ### Displayed counts match the texts exactly
 
-**Proved.** The words that are found are pieces of the text, in order, and no piece is counted
-twice. No ASCII letter or digit is missed, no word ends between two of them, and none holds an ASCII
-space or sign other than `' . , :` (`spelling`). From there, each word's count and the text's length
-are exact, and no word is missed or made up. A word is shown in a spelling that a writer used for
-that very word (`vocabulary`). Ranking keeps the counts and the spelling, and has no word twice
-(`ranking`). All of that holds with emoji counted or not.
+**Proved.** Once a text is split into words, each word's count and the text's length are exact. No
+word is missed, made up or given twice, and each has a spelling that a writer used for it
+(`vocabulary`, `ranking`). The splitting counts no part of a text twice. It misses no a to z, A to Z
+or 0 to 9, and never cuts a run of them. No word holds an ASCII space or sign, other than `' . , :`
+(`spelling`). All of that holds with emoji counted or not.
 
-**Only tested.** The rest of the splitting: what those four signs and the characters beyond ASCII
-do, and which spellings are the same word. Every character in Unicode is tried, and every text of up
-to five characters from a set of ten is compared with a plain model. The figures that the card and
-the table show are only tested too, and so are which word a click picks, which words a name frees
-and the card's quotations. So is what makes one emoji, which is tried on every character and on
-mixtures of flags, tones and families.
+**Only tested.** Which spellings are the same word, even "Cat" and "cat". How the splitting treats
+`' . , :`, accents, other scripts and emoji. Every character in Unicode is tried, and so are
+mixtures of flags, tones and families. Every text of up to five characters from a set of ten is
+compared with a plain model. Also only tested are the figures on the card and in the table, the
+card's quotations, which word a click picks, and when "will" and "may" are skipped.
 
 ### A chosen sender's words reach their writer, and nothing else from the chat does
 
-**Proved.** Of the messages that were read, a sender's text is just their own, each once, in order
-and with a blank line between. Anyone else's message makes no difference to it. Each sender is
-listed once, with their true count, by that count and then by who wrote first (`senders`). A
-writer's new text is that text, after any of their own that was there. Their name stays, unless it
-was blank or they were the sample (`writers`).
+"Their writer" is the one that's chosen in the dialog. **Senders aren't matched to the writers'
+names,** so check the order before you bring a chat in.
+
+**Proved.** Once a chat is read into messages, a sender's text has just their own, each once, in
+order and with a blank line between. Each sender is listed once, with their true count, by that
+count and then by who wrote first (`senders`). The text goes after any that the writer already had,
+or replaces the sample. The writer's name stays, unless it was blank or they were the sample
+(`writers`).
 
 **Only tested.** The reading itself: what's a stamp, a sender, a notice, a link or the app's own
-message. Tests make up chats in which each word is different, and see where each one ends up. That
-the dialog passes on the two senders who were chosen, that cancelling changes nothing, and that
-nothing else is left on the page or in storage.
+message. It can drop real words or let the app's phrases in, as Limits says. Tests make up chats in
+which each word is different, and see where each one ends up. They also check that the two chosen
+senders are the ones brought in, that cancelling changes nothing, and that nothing else is left on
+the page or in storage.
 
 ### A very long word never makes another word smaller
 
-**Proved.** A packing's scale and its leading words' places are just those that are worked out
-without the words that are marked as having no say. None of those leading words is then moved or
-dropped, and every word has the size that this scale gives for its share of the weight (`packing`).
+**Proved.** The picture's scale is chosen, and a first group of words is placed, as if the words
+that are marked as very long weren't there. None of that group is then moved or dropped, and every
+word is sized by that scale and its share of the weight (`packing`).
 
-**Only tested.** That the very long words are the ones that are marked, that they change no other's
-share, and that the same shorter words are tried. That the leading words are the 40 heaviest. Tests
-compare each word's size with its size when the long ones are set aside.
+**Only tested.** That the right words are marked, that they change no other word's share, and that
+the same shorter words are tried. That the first group is the 40 heaviest. Tests compare each word's
+size with its size when the long ones are set aside.
 
 ### The longer text gains no advantage
 
 **Proved.** Multiplying one text's counts and length, as repeating it does, changes no word's owner
 and scales all the weights alike. Swapping the texts changes no weight. A word that's used at equal
-rates is never called one writer's (`rates`). One scale sets every size in a picture (`packing`),
-and each word is marked with the owner that its rates give (`picture`).
+rates is never called one writer's (`rates`). Each word in the picture has the owner that its rates
+give (`picture`).
 
 **Only tested.** That sizes go by those weights, and a heavier word is never smaller. That each
 owner's words are painted in their color, and that a repeated text gives the very same picture.
 
 ### Nothing that someone makes is lost
 
-**Proved.** What Undo works out for a writer has both the text that was cleared and any that was
-typed since, leaving aside the sample. It keeps a name that was typed since (`writers`).
+The exceptions are in Limits. A reload also ends the chance to undo a clear, a wipe or a stroke.
 
-**Only tested.** That the button uses that answer, and that texts and strokes outlast a reload and
-a second tab.
+**Proved.** Undoing "Clear both" gives back the text that was cleared, and keeps any text or name
+that was typed since. The sample doesn't count as anyone's writing here (`writers`).
+
+**Only tested.** Everything about saving: that texts and strokes outlast a reload and a second tab.
 
 ### Where the proofs stop
 
-They say nothing about a call that panics or never ends. Arithmetic would overflow with texts of
-over a hundred million words. The packing checks on every call that the board accepts the place that
-the search found, and would panic if it didn't. The proof about painting takes it that the page's
-runtime behaves as Stet's model of it says.
+They don't show that the page never stops with an error, or that its work always ends. For one,
+arithmetic could overflow with texts of over a hundred million words. Each place that the search
+finds for a word is checked before it's used, and a bad one would stop the packing with an error.
+The proof about painting trusts Stet's model of how a page runs.
 
 How the pour looks is only tested: the five largest words cross in turn, level and in sight, and no
 word jumps when it's interrupted. Words do pass over each other while they move. If the device asks
