@@ -12,6 +12,10 @@ fn paste_chat(tab: BrowserTab, export: Str) {
   tab.click("Continue")
 }
 
+fn chat_of(messages: List<Text>) -> Text {
+  messages.map(message => "31/12/2026, 21:05 - {message}").join("\n")
+}
+
 fn choose_file(tab: BrowserTab, name: Str, bytes: [u8]) {
   tab.add_file(name, "text/plain", bytes)
   tab.type(css("dialog input[type=file]"), name)
@@ -21,12 +25,7 @@ fn listed(tab: BrowserTab) -> List<Text> {
   tab.texts(css("dialog li > *")).chunks(2).map(parts => parts.join(", "))
 }
 
-fn offered(tab: BrowserTab) -> List<Text> {
-  names = tab.texts(css("dialog li b"))
-  ["First writer", "Second writer"].map(
-    label => names[tab.value(role(:field, label)).to_int() else panic("it's a place in the list")]
-  )
-}
+fn offered(tab: BrowserTab) -> List<Text> { tab.texts(css("dialog option:checked")) }
 
 fn choose(tab: BrowserTab, label: Str, name: Str) { tab.type(role(:field, label), name) }
 
@@ -78,6 +77,22 @@ test "of two senders with as many messages, the one who wrote first is the first
   expect listed(tab) == ["Bo, 1 message", "Ann, 1 message"]
   tab.click("Bring it in")
   expect fields(tab) == ["Bo", "goodnight moon", "Ann", "the image omitted my ears"]
+}
+
+test "a later chat gives each writer their own words, though the other has now written more" {
+  set_time_limit(120s)
+  tab = open_page()
+  paste_chat(tab, chat_of(["Ann: violin", "Ann: violin", "Bo: football"]))
+  expect offered(tab) == ["Ann", "Bo"]
+  tab.click("Bring it in")
+  settle()
+
+  paste_chat(tab, chat_of(["Bo: goal", "Bo: goal", "Ann: bow"]))
+  expect listed(tab) == ["Bo, 2 messages", "Ann, 1 message"]
+  expect offered(tab) == ["Ann", "Bo"]
+  tab.click("Bring it in")
+  expect lengths(tab) == ["3 words", "3 words"]
+  expect counts_shown(tab) == ["bow 1 0", "football 0 1", "goal 0 2", "violin 2 0"]
 }
 
 test "any two different senders can be chosen, and nothing of the others is kept" {
