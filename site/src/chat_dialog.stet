@@ -3,6 +3,7 @@ import icons { Icon }
 import uploads
 import widgets/dialog
 import ./chat { Message, read_chat }
+import ./offer { Pairing, offer }
 import ./senders { Sender, senders_in, text_by }
 import ./vocabulary { Side }
 import ./writers
@@ -92,13 +93,14 @@ view ExportField(on.read: List<Message>, on.close) {
 view WriterChoice(chat: List<Message>, on.close) {
   live senders = senders_in(chat)
 
-  // These are places in the list of senders.
-  var first = 0
-  var second = 1
+  // Until the person changes it, the offer follows the names, which another tab may change.
+  var changed: Pairing? = none
+  live chosen = @changed else offer(@senders, writers.kept_name(:first), writers.kept_name(:second))
+  live is_one_sender = @chosen.first == @chosen.second
 
   fn bring_in() {
-    if @first == @second { return }
-    for (side, at) in [(Side.first, @first), (Side.second, @second)] {
+    if @is_one_sender { return }
+    for (side, at) in [(Side.first, @chosen.first), (Side.second, @chosen.second)] {
       name = @senders[at].name
       writers.add_sender(side, name, text_by(name, chat))
     }
@@ -115,25 +117,35 @@ view WriterChoice(chat: List<Message>, on.close) {
       }
     </ol>
     <div class="columns">
-      <SenderSelect side={:first} senders={@senders} chosen={edit @first}/>
-      <SenderSelect side={:second} senders={@senders} chosen={edit @second}/>
+      <SenderSelect
+        side={:first}
+        senders={@senders}
+        chosen={@chosen.first}
+        on.choose={@changed = Pairing { ..@chosen, first: value }}
+      />
+      <SenderSelect
+        side={:second}
+        senders={@senders}
+        chosen={@chosen.second}
+        on.choose={@changed = Pairing { ..@chosen, second: value }}
+      />
     </div>
-    if @first == @second {
+    if @is_one_sender {
       <p class="danger" role="alert">"Choose two different senders."</p>
     } else {
       <p class="muted">"Only these two senders' messages are kept, and only in this browser."</p>
     }
     <footer>
       <button type="button" on.click={on.close()}>"Cancel"</button>
-      <button class="primary" disabled={@first == @second}>"Bring it in"</button>
+      <button class="primary" disabled={@is_one_sender}>"Bring it in"</button>
     </footer>
   </form>
 }
 
-view SenderSelect(side: Side, senders: List<Sender>, edit chosen: Int) {
+view SenderSelect(side: Side, senders: List<Sender>, chosen: Int, on.choose: Int) {
   <label>
     {writers.role_of(side)}
-    <select autofocus={side == :first} value={edit @chosen}>
+    <select autofocus={side == :first} value={chosen} on.change={on.choose(value)}>
       for at, sender in senders { <option value="{at}">{sender.name}</option> }
     </select>
   </label>

@@ -35,6 +35,13 @@ fn restored(cleared: Writer, since: Writer, example: Writer) -> Writer {
 
 pub const longest_name = 40
 
+pub fn name_taken_from(sender: Str) -> Str { unicode.first_graphemes(sender, longest_name) }
+
+// The name that a chat leaves the writer with, or none if they'll take their sender's.
+fn Writer.kept_name(self, example: Writer) -> Text? {
+  if self == example or @name.is_blank() { none } else { @name }
+}
+
 // The writer, once a sender's text has been brought in from a chat.
 fn with_sender(before: Writer, example: Writer, name: Text, text: Text) -> Writer {
   claim if before.text == example.text or before.text.is_blank() {
@@ -54,9 +61,8 @@ fn with_sender(before: Writer, example: Writer, name: Text, text: Text) -> Write
     or before.text.is_blank()
     or result.text.starts_with(before.text)
 
-  needs_name = before == example or before.name.is_blank()
   Writer {
-    name: if needs_name { unicode.first_graphemes(name, longest_name) } else { before.name },
+    name: before.kept_name(example) else name_taken_from(name),
     text: if before.text == example.text { text } else { joined(before.text, text) },
   }
 }
@@ -119,6 +125,8 @@ pub fn name_of(side: Side) -> Text {
   name = writer(side).name
   if name.is_blank() { role_of(side) } else { name.trim() }
 }
+
+pub fn kept_name(side: Side) -> Text? { writer(side).kept_name(sample(side)) }
 
 pub fn set_name(side: Side, name: Text) { set_writer(side, Writer { ..writer(side), name }) }
 pub fn set_text(side: Side, text: Text) { set_writer(side, Writer { ..writer(side), text }) }
