@@ -97,9 +97,13 @@ tab, and are sent nowhere. A blank pad opens on the container that was last draw
 - A link is taken out, from `http://`, `https://` or `www.` to the next space or line break. It can
   be in any case, and has to start where a word does, so "awww.look" stays. Blanks at a message's
   ends are trimmed, and one with nothing else left is dropped. Dropped messages count for nothing.
-- The senders are listed by their numbers of messages, and ties go to whoever wrote first. The top
-  two are offered, and any two different ones can be chosen. With fewer than two, the page says why
-  it can't go on. Nothing changes until **Bring it in** is pressed.
+- The senders are listed by their numbers of messages, and ties go to whoever wrote first. Any two
+  different ones can be chosen. With fewer than two, the page says why it can't go on. Nothing
+  changes until **Bring it in** is pressed.
+- A writer who will keep their name has it shown beside their choice, and is offered the first
+  listed sender who has it. Case and blanks at the ends don't matter, and a sender's name is cut to
+  40 characters. If both writers have one name, the first writer is served first. Any other writer
+  is offered the first listed sender who's left.
 - Each chosen sender's messages go into that writer's field, in order, with a blank line between
   them. They replace the sample, or else go after what's there. A writer with no name, or who was
   the sample, takes the first 40 characters of the sender's name.
@@ -138,6 +142,8 @@ tab, and are sent nowhere. A blank pad opens on the container that was last draw
 - A notice that has a colon and a space in it is listed as if it had a sender. Two people with one
   name are one sender, and one whose name changed is two. A stamped line that was pasted into a
   message starts a new one. A link with no space before it in Japanese or Thai is within a word.
+- **Only a whole name matches a sender's.** "Ann" isn't "Ann Lee", so check the offer if the names
+  differ. Nor can it tell "Bo" from "BO", or go by names that have just been cleared.
 - Bringing a chat in has no Undo, and bringing it in twice counts it twice.
 - A browser keeps about five million characters for both texts, which is some 200,000 short
   messages. A text that doesn't fit is still shown, but the page says that it wasn't saved, and a
@@ -208,10 +214,10 @@ card's quotations, which word a click picks, and when "will" and "may" are skipp
 
 ### A chosen sender's words reach their writer, and nothing else from the chat does
 
-"Their writer" is the one that's chosen in the dialog. **Senders aren't matched to the writers'
-names,** so check the order before you bring a chat in.
+"Their writer" is the one that's chosen in the dialog.
 
-**Proved.** Once a chat is read into messages, a sender's text has just their own, each once, in
+**Proved.** If there's a sender with each writer's name, each writer is offered one who has theirs.
+The offer is always two different senders, picked in the order that's given above (`offer`). Once a chat is read into messages, a sender's text has just their own, each once, in
 order and with a blank line between. Each sender is listed once, with their true count, by that
 count and then by who wrote first (`senders`). The text goes after any that the writer already had,
 or replaces the sample. The writer's name stays, unless it was blank or they were the sample
@@ -221,7 +227,8 @@ or replaces the sample. The writer's name stays, unless it was blank or they wer
 message. It can drop real words or let the app's phrases in, as Limits says. Tests make up chats in
 which each word is different, and see where each one ends up. They also check that the two chosen
 senders are the ones brought in, that cancelling changes nothing, and that nothing else is left on
-the page or in storage.
+the page or in storage. Which names count as the same is only tested too, and so are the names that
+the dialog shows.
 
 ### A very long word never makes another word smaller
 
@@ -275,7 +282,7 @@ storage.
 
 | Job | Files |
 |-|-|
-| From a chat to two texts | `stamp`, `chat`, `senders` |
+| From a chat to two texts | `stamp`, `chat`, `senders`, `offer` |
 | From texts to weighted words | `spelling`, `emoji`, `vocabulary`, `rates`, `ranking`, `keeping`, `little_words`, `excerpt` |
 | From a drawing to a grid | `geometry`, `silhouette`, `shapes`, `sketch`, `loops`, `room` |
 | Packing, in a worker | `ink`, `sizing`, `spots`, `packing`, `board`, `picture` |

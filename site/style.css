@@ -311,7 +311,7 @@ dialog.chat {
   .list { max-height: 12rem; overflow-y: auto }
   .list li { flex-wrap: nowrap }
   .list span { margin-inline-start: auto; white-space: nowrap }
-  .columns { --column-width: 10rem; --gap: 0.75rem }
+  .columns { --column-width: 10rem; --gap: 0.75rem; align-items: end }
   select { width: 100%; min-width: 0 }
 }
 

@@ -144,7 +144,10 @@ view WriterChoice(chat: List<Message>, on.close) {
 
 view SenderSelect(side: Side, senders: List<Sender>, chosen: Int, on.choose: Int) {
   <label>
-    {writers.role_of(side)}
+    <span>
+      {writers.role_of(side)}
+      if writers.kept_name(side) is some(name) { ": " <b>{name.trim()}</b> }
+    </span>
     <select autofocus={side == :first} value={chosen} on.change={on.choose(value)}>
       for at, sender in senders { <option value="{at}">{sender.name}</option> }
     </select>

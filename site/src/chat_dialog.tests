@@ -27,6 +27,12 @@ fn listed(tab: BrowserTab) -> List<Text> {
 
 fn offered(tab: BrowserTab) -> List<Text> { tab.texts(css("dialog option:checked")) }
 
+// Expects these labels beside the two choices, both in sight and for a screen reader.
+fn expect_labels(tab: BrowserTab, labels: List<Text>) {
+  expect tab.texts(css("dialog label > span")) == labels
+  expect labels.all(label => tab.is_visible(role(:field, label)))
+}
+
 fn choose(tab: BrowserTab, label: Str, name: Str) { tab.type(role(:field, label), name) }
 
 // Each writer's name and text.
@@ -84,15 +90,58 @@ test "a later chat gives each writer their own words, though the other has now w
   tab = open_page()
   paste_chat(tab, chat_of(["Ann: violin", "Ann: violin", "Bo: football"]))
   expect offered(tab) == ["Ann", "Bo"]
+  expect_labels(tab, ["First writer", "Second writer"])
   tab.click("Bring it in")
   settle()
 
   paste_chat(tab, chat_of(["Bo: goal", "Bo: goal", "Ann: bow"]))
   expect listed(tab) == ["Bo, 2 messages", "Ann, 1 message"]
   expect offered(tab) == ["Ann", "Bo"]
+  expect_labels(tab, ["First writer: Ann", "Second writer: Bo"])
   tab.click("Bring it in")
   expect lengths(tab) == ["3 words", "3 words"]
   expect counts_shown(tab) == ["bow 1 0", "football 0 1", "goal 0 2", "violin 2 0"]
+}
+
+// Names two writers who have no text, and pastes a chat of three senders.
+fn open_offer_to(first_name: Str, second_name: Str) -> BrowserTab {
+  tab = open_with("", "")
+  tab.type("First writer's name", first_name)
+  tab.type("Second writer's name", second_name)
+  paste_chat(tab, chat_of([
+    "Cy: zebra", "Cy: zebra", "Cy: zebra", "Bo: jam", "Bo: jam", "Ann Lee: tea",
+  ]))
+  tab
+}
+
+test "a writer whose name is matched keeps it as they typed it" {
+  tab = open_offer_to("bo", " ANN LEE ")
+  expect offered(tab) == ["Bo", "Ann Lee"]
+  expect_labels(tab, ["First writer: bo", "Second writer: ANN LEE"])
+  tab.click("Bring it in")
+  expect fields(tab) == ["bo", "jam\n\njam", " ANN LEE ", "tea"]
+  expect lengths(tab) == ["2 words", "1 word"] and not tab.screen().contains("zebra")
+}
+
+test "one choice can be changed, and the other stays as it was offered" {
+  tab = open_offer_to("Annie", "")
+  expect offered(tab) == ["Cy", "Bo"]
+  expect_labels(tab, ["First writer: Annie", "Second writer"])
+  choose(tab, "Second writer", "Ann Lee")
+  tab.click("Bring it in")
+  expect tab.texts(css(".legend li")) == ["Annie", "Both", "Ann Lee"]
+  expect counts_shown(tab) == ["tea 0 1", "zebra 3 0"]
+}
+
+test "the offer follows a name that another tab changes, until a choice is made" {
+  set_time_limit(120s)
+  (tab, other) = (open_offer_to("Bo", ""), open_page())
+  other.type("First writer's name", "Ann Lee")
+  expect offered(tab) == ["Ann Lee", "Cy"]
+  choose(tab, "Second writer", "Bo")
+  other.type("First writer's name", "Cy")
+  expect offered(tab) == ["Ann Lee", "Bo"]
+  expect_labels(tab, ["First writer: Cy", "Second writer"])
 }
 
 test "any two different senders can be chosen, and nothing of the others is kept" {
@@ -166,7 +215,7 @@ test "what another tab writes while the senders are being chosen isn't lost" {
   paste_chat(tab, bracketed_chat)
   paste_text(open_page(), "First writer's text", "sea and tide")
   tab.click("Bring it in")
-  expect tab.value("First writer's text") == "sea and tide\n\ngoodnight moon"
+  expect tab.value("First writer's text") == "sea and tide\n\nthe image omitted my ears"
 }
 
 test "undoing a clear keeps a chat that has been brought in since" {
@@ -192,15 +241,16 @@ test "a chat can be brought in with just the keyboard" {
   expect tab.is_focused("The exported chat")
   tab.paste("The exported chat", group_chat)
   for key in ["tab", "tab", "tab", "enter"] { tab.press(key) }
-  expect tab.is_focused(role(:field, "First writer"))
-  for key in ["down", "down", "tab", "tab", "tab", "enter"] { tab.press(key) }
-  expect tab.value("First writer's text") == "cake" and tab.is_focused("Add a chat")
+  expect tab.is_focused(role(:field, "First writer: Ann"))
+  for key in ["down", "tab", "up", "tab", "tab", "enter"] { tab.press(key) }
+  expect fields(tab) == ["Ann", "cake", "Bo", "tea\n\nmore tea"] and tab.is_focused("Add a chat")
 }
 
 test "the dialog fits a phone, with many senders and long names" {
   set_time_limit(120s)
   tab = open_ann_and_bo()
   tab.resize(360, 740)
+  tab.type("First writer's name", "W".repeat(40))
   export = List.filled_by(30, i => "1/2/27, 9:05 - {"W".repeat(60)}{i}: hi").join("\n")
   paste_chat(tab, export)
   settle()

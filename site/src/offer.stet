@@ -41,7 +41,22 @@ pub fn offer(senders: [Sender], first: Text?, second: Text?) -> Pairing {
 
   claim every at in 0..result.second { second_is_matched or at == result.first }
 
-  Pairing { first: 0, second: 1 }
+  first_match = find_called(senders, first, taken: none)
+  second_match = find_called(senders, second, taken: first_match)
+  for_first = first_match else first_left(second_match)
+  Pairing { first: for_first, second: second_match else first_left(for_first) }
+}
+
+fn find_called(senders: [Sender], name: Text?, taken: Int?) -> Int? {
+  for at, sender in senders {
+    if taken != at and is_called(sender, name) { return at }
+  }
+
+  none
+}
+
+fn first_left(taken: Int?) -> Int {
+  if taken == 0 { 1 } else { 0 }
 }
 
 fn is_called(sender: Sender, name: Text?) -> Bool {
