@@ -5,6 +5,7 @@ import { mkdtemp, readFile, rm } from "node:fs/promises"
 import { createServer } from "node:http"
 import { tmpdir } from "node:os"
 import { extname, join } from "node:path"
+import { setTimeout } from "node:timers/promises"
 
 const contentTypes = { ".html": "text/html", ".css": "text/css", ".js": "text/javascript" }
 
@@ -35,14 +36,18 @@ function connect(chromium) {
 }
 
 // Gives `work` a function that opens the site in a fresh tab, with some code run before the page's
-// own. That returns a function that evaluates an expression there.
+// own. That returns a function that evaluates an expression there. `work` also gets a function that
+// ends the graphics process, as a driver's reset would, for Chromium to start it again.
 export async function withSite(folder, work) {
   const server = await serve(folder)
   const profile = await mkdtemp(join(tmpdir(), "words-poured-"))
   const chromium = spawn(
     process.env.CHROME_PATH ?? process.env.CHROME ?? "chromium",
-    // Chromium's sandbox doesn't start as root, and it only opens this site.
-    ["--headless", "--no-sandbox", "--remote-debugging-pipe", `--user-data-dir=${profile}`],
+    [
+      // Chromium's sandbox doesn't start as root, and it only opens this site.
+      "--headless", "--no-sandbox", "--remote-debugging-pipe", `--user-data-dir=${profile}`,
+      "--disable-gpu-process-crash-limit",
+    ],
     { stdio: ["ignore", "ignore", "ignore", "pipe", "pipe"], timeout: 600_000 },
   )
   const send = connect(chromium), closed = once(chromium, "close")
@@ -64,11 +69,18 @@ export async function withSite(folder, work) {
   }
 
   try {
-    await Promise.race([work(open), closed.then(() => Promise.reject(Error("Chromium ended")))])
+    const done = work(open, () => send("Browser.crashGpuProcess"))
+    await Promise.race([done, closed.then(() => Promise.reject(Error("Chromium ended")))])
   } finally {
     server.close().closeAllConnections()
     send("Browser.close").catch(() => {})
     await closed
     await rm(profile, { recursive: true, force: true, maxRetries: 5 })
   }
+}
+
+// Reloads the tab that `run` evaluates expressions in.
+export async function reload(run) {
+  await run("window.isStale = true; location.reload()")
+  while (await run("window.isStale").catch(() => true)) await setTimeout(50)
 }

@@ -2,8 +2,7 @@
 // Brings long chats into the built site as files, with the browser's real storage.
 import assert from "node:assert/strict"
 import { readFile } from "node:fs/promises"
-import { setTimeout } from "node:timers/promises"
-import { withSite } from "./chromium.mjs"
+import { reload, withSite } from "./chromium.mjs"
 
 const spy = await readFile(new URL("spy.js", import.meta.url), "utf8")
 
@@ -29,9 +28,8 @@ await withSite(process.env.SITE, async (open) => {
     return senders
   }
 
-  async function reload() {
-    await run("window.isStale = true; location.reload()")
-    while (await run("window.isStale").catch(() => true)) await setTimeout(50)
+  async function reopen() {
+    await reload(run)
     await run("spy.settled()")
   }
 
@@ -39,11 +37,11 @@ await withSite(process.env.SITE, async (open) => {
   const senders = await bringIn(chatOf(50_000, couple))
   assert.deepEqual(senders, ["Ann", "25,000 messages", "Bo", "25,000 messages"])
   assert.deepEqual(await lengths(), ["125,000 words", "50,000 words"])
-  await reload()
+  await reopen()
   assert.deepEqual(await lengths(), ["125,000 words", "50,000 words"])
   await after(`document.querySelectorAll(".texts [type=checkbox]")[1].click()`)
   assert.deepEqual(await lengths(), ["125,000 words", "75,000 words"])
-  await reload()
+  await reopen()
   assert.deepEqual(await lengths(), ["125,000 words", "75,000 words"])
 
   await bringIn(chatOf(300, [...couple, "Cy: zebra"]))

@@ -135,6 +135,11 @@ const spy = (() => {
     }
   }
 
+  async function digestOf(bytes) {
+    const digest = await crypto.subtle.digest("SHA-256", bytes)
+    return btoa(String.fromCharCode(...new Uint8Array(digest)))
+  }
+
   const canvas = () => document.querySelector("canvas")
   const texts = (selector) => [...document.querySelectorAll(selector)].map((it) => it.textContent)
   const button = (label) =>
@@ -178,6 +183,10 @@ const spy = (() => {
       }
     },
 
+    // Two of these are equal if the canvas has the very same pixels.
+    pixels: () => digestOf(pixelsOf(copyOf(canvas()))),
+
+    until,
     texts,
     click: (label) => button(label).click(),
 
