@@ -49,6 +49,10 @@ const spy = (() => {
     fillText.call(this, text, x, y, ...rest)
   }
 
+  let download
+  const { createObjectURL } = URL
+  URL.createObjectURL = (file) => createObjectURL(download = file)
+
   const pixelsOf = (pen) => pen.getImageData(0, 0, pen.canvas.width, pen.canvas.height).data
 
   // The place and color of each of a word's pixels. It looks well past where the browser says that
@@ -185,6 +189,15 @@ const spy = (() => {
 
     // Two of these are equal if the canvas has the very same pixels.
     pixels: () => digestOf(pixelsOf(copyOf(canvas()))),
+
+    // Saves the picture. Two of these are equal if the files are.
+    async savedFile() {
+      await until(() => button("Save the picture").ariaBusy !== "true")
+      download = undefined
+      button("Save the picture").click()
+      await until(() => download)
+      return digestOf(await download.arrayBuffer())
+    },
 
     until,
     texts,
