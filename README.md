@@ -28,6 +28,9 @@ in Chromium.
 The texts, the choices and each stroke of a drawing are kept in the browser, are the same in every
 tab, and are sent nowhere. A blank pad opens on the container that was last drawn and poured into.
 
+If the browser's graphics process restarts, the picture or the drawing comes back by itself, and
+later pictures are the ones that a reload would give.
+
 ## How it reads the texts
 
 - A word is a run of letters and digits. Case and invisible marks don't matter, and accents do.
@@ -171,7 +174,8 @@ word's cells cover all its ink. Tests check that by plain geometry, and by readi
 screen and of saved pictures. They try long words, tall accents and several scripts in every
 ready-made container and a drawn one, and emoji in the ready-made ones. A script that the test
 machine has no font for is only tried as empty boxes. Which strokes make an outline is only tested
-too, with outlines that are cut up and shuffled at random.
+too, with outlines that are cut up and shuffled at random. So is a restart of the graphics process,
+which has never been tried with a real GPU.
 
 ### Any word that can't fit is listed
 
@@ -276,9 +280,9 @@ The page is in site/src, with each file's tests beside it. test/settled-words.mj
 site in Chromium with two long texts, notes each word that's painted, and checks its pixels, color
 and size. test/long-words.mjs compares the sizes with and without a very long word. test/emoji.mjs
 checks the pixels of emoji, on the screen and in the saved picture, and test/fewer-words.mjs which
-words are in both when a number is chosen. They're JavaScript because a page test can't watch a
-canvas being painted. test/long-chat.mjs times 50,000 messages, and looks through the browser's real
-storage.
+words are in both when a number is chosen. test/graphics-restart.mjs compares the pixels with and
+without a restart. They're JavaScript because a page test can't watch a canvas being painted.
+test/long-chat.mjs times 50,000 messages, and looks through the browser's real storage.
 
 | Job | Files |
 |-|-|

@@ -1,6 +1,5 @@
 // Keeps a packed picture up to date with the words and the container.
 import worker
-import ./ink { Ink }
 import ./keepsake
 import ./lettering { Ruler }
 import ./packing { pack }
@@ -74,8 +73,7 @@ fn arrange(words: List<Ranked>, tried: List<Ranked>, silhouette: Silhouette) -> 
     words.map(ranked => ranked.word),
   )
 
-  var inks = List<Ink>()
-  for ranked in tried { inks.push(@ruler.ink_of(ranked.spelling)) }
+  inks = @ruler.inks_of(tried.map(ranked => ranked.spelling))
   pieces = pieces_for(tried, inks)
   in_worker = await worker.run(() => pack(Room.inside(silhouette), pieces))
   Picture.of(silhouette, words, tried, inks, in_worker else pack(Room.inside(silhouette), pieces))

@@ -28,17 +28,20 @@ pub fn new_sheet(width: Int, height: Int) -> CanvasRenderingContext2D {
 }
 
 // Remembers the ink of each spelling that it has measured.
-pub type Ruler { pen: CanvasRenderingContext2D, inks: Map<Text, Ink> = Map() }
+pub type Ruler { inks: Map<Text, Ink> = Map() }
 
-pub fn Ruler.new() -> Ruler {
+pub fn Ruler.new() -> Ruler { Ruler {} }
+
+// The sheet is new each time. One that was kept would take no ink while the browser's graphics
+// process restarted, and would then have forgotten its font.
+pub fn Ruler.inks_of(edit self, spellings: [Text]) -> List<Ink> {
   pen = new_sheet(sheet_width, sheet_height)
   take_up_font(pen)
-  Ruler { pen }
-}
+  for spelling in spellings {
+    if not @inks.has(spelling) { @inks[spelling] = measure(pen, spelling) }
+  }
 
-pub fn Ruler.ink_of(edit self, spelling: Text) -> Ink {
-  if not @inks.has(spelling) { @inks[spelling] = measure(@pen, spelling) }
-  @inks[spelling]
+  spellings.map(spelling => @inks[spelling])
 }
 
 // Reading the pixels works for any script, with its kerning and ligatures. A word that's too large

@@ -8,13 +8,17 @@ pub view Surface(scene: Scene, ...canvas) {
   var mounted: HTMLCanvasElement? = none
   var pixels_wide = 1500
 
+  // A browser gives a canvas back blank after its graphics process has restarted.
+  var times_restored = 0
+
   fn attach(element: HTMLCanvasElement) {
     @mounted = element
     ResizeObserver(_ => @pixels_wide = sharp_width(element)).observe(element)
+    element.on_contextrestored(_ => @times_restored += 1)
   }
 
   task repaint {
-    restart on @mounted, @pixels_wide, scene
+    restart on @mounted, @pixels_wide, @times_restored, scene
 
     paint_scene(fresh_pen(@mounted else return, @pixels_wide), scene)
   }
