@@ -101,6 +101,30 @@ test "undoing a clear brings both texts back, and keeps what has been typed sinc
   expect tab.texts(css(".legend li")) == ["Ann", "Both", "Zoe"]
 }
 
+test "undoing a clear drops a sample that was loaded since, and keeps a name typed over it" {
+  set_time_limit(120s)
+  tab = open_with("my own letter", "his reply")
+  tab.click("Clear both")
+  tab.click("Load the sample")
+  tab.type("First writer's name", "Annie")
+  tab.click("Undo")
+  expect tab.texts(css(".length")) == ["3 words", "2 words"]
+  expect tab.value("First writer's text") == "my own letter"
+  expect tab.value("Second writer's text") == "his reply"
+  expect tab.texts(css(".legend li")) == ["Annie", "Both", "Bo"]
+}
+
+test "undoing a clear only brings a renamed sample back if no text has been typed since" {
+  set_time_limit(120s)
+  (typed, length) = each(("my own letter", "3 words"), ("", "568 words"))
+  tab = open_page()
+  tab.type("First writer's name", "Ann")
+  tab.click("Clear both")
+  tab.type("First writer's text", typed)
+  tab.click("Undo")
+  expect tab.value("First writer's name") == "Ann" and tab.texts(css(".length"))[0] == length
+}
+
 test "the sample isn't offered over names that have been typed" {
   tab = open_with("", "")
   expect not tab.is_visible("Load the sample")
