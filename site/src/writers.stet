@@ -14,16 +14,26 @@ pub Writer is Json
 // The page may write over a blank writer without asking.
 fn Writer.is_blank(self) -> Bool { @name.is_blank() and @text.is_blank() }
 
+fn is_sample(text: Str) -> Bool { text == nells_letters or text == tomas_letters }
+
+// The sample is nobody's writing until it's edited, whatever name is over it.
+spec fn is_own(text: Str) -> Bool { not text.is_blank() and not is_sample(text) }
+
 // What Undo gives back, when a writer was `cleared` and the fields now hold `since`.
 fn restored(cleared: Writer, since: Writer, example: Writer) -> Writer {
-  // No text of the person's own is lost, and nor is a name that they have just typed.
-  claim cleared == example or cleared.text.is_blank() or result.text.starts_with(cleared.text)
-  claim since == example or since.text.is_blank() or result.text.ends_with(since.text)
-  claim since == example or since.name.is_blank() or result.name == since.name
-  claim if since.is_blank() or since == example { result == cleared }
+  require is_sample(example.text)
 
-  // The sample is never mixed into what they have written, where its words would be counted.
+  // No text of the person's own is lost, and nor is a name that they have typed.
+  claim if is_own(cleared.text) { result.text.starts_with(cleared.text) }
+  claim if is_own(since.text) { result.text.ends_with(since.text) }
+  claim since == example or since.name.is_blank() or result.name == since.name
+  claim if since.name.is_blank() and cleared != example { result.name == cleared.name }
+  claim if since.is_blank() or since == example { result == cleared }
   claim if cleared == example and not since.is_blank() { result == since }
+
+  // Nothing is mixed into what they have written, where its words would be counted, but more of it.
+  claim if is_own(cleared.text) and not is_own(since.text) { result.text == cleared.text }
+  claim if is_own(since.text) and not is_own(cleared.text) { result.text == since.text }
 
   if since.is_blank() or since == example { return cleared }
   if cleared == example { return since }
