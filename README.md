@@ -12,7 +12,8 @@ in Chromium.
 ## Using it
 
 - It opens on some made-up letters. Press **Use your own**, and paste two texts or add UTF-8 text
-  files. Undoing a clear puts each text back in front of anything that was typed since.
+  files. Undoing a clear puts each text back in front of anything that was typed since. It keeps a
+  name that was typed, and never joins the sample to someone's own text, whatever name is over it.
 - Or press **Add a chat**, paste an exported WhatsApp chat or choose its file, and say which two of
   its senders are the writers. **Count emoji** makes each emoji a word, in any text.
 - Choose a cat, a teapot, a heart or a whale, and the words pour across. Or **Draw** a container.
@@ -135,6 +136,8 @@ later pictures are the ones that a reload would give.
   change the others' sizes.
 - "Clear both" can be undone for ten seconds, and the texts are then gone, as private letters should
   be. A browser that's killed can lose the last minute's changes.
+- **The sample is only known while its text is the same to the letter.** Once it's edited, even by a
+  space, it counts as the person's own, and Undo joins it to their other writing.
 - **A zipped export has to be unzipped first.** Only UTF-8 text is read, one file at a time, and
   only in WhatsApp's two forms. A stamp has to start its line, and its time needs colons and two
   digits of minutes. So `21.05`, `9:05 p. m.` and another language's AM or PM aren't read as times.
@@ -258,8 +261,9 @@ owner's words are painted in their color, and that a repeated text gives the ver
 
 The exceptions are in Limits. A reload also ends the chance to undo a clear, a wipe or a stroke.
 
-**Proved.** Undoing "Clear both" gives back the text that was cleared, and keeps any text or name
-that was typed since. The sample doesn't count as anyone's writing here (`writers`).
+**Proved.** Undoing "Clear both" gives back a person's own text that was cleared, and keeps any text
+or name that was typed since. An unedited sample text is nobody's own, whatever name is over it, and
+Undo never joins it to a text that is (`writers`).
 
 **Only tested.** Everything about saving: that texts and strokes outlast a reload and a second tab.
 

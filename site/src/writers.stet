@@ -39,7 +39,13 @@ fn restored(cleared: Writer, since: Writer, example: Writer) -> Writer {
   if cleared == example { return since }
   Writer {
     name: if since.name.is_blank() { cleared.name } else { since.name },
-    text: joined(cleared.text, since.text),
+    text: if is_sample(since.text) {
+      cleared.text
+    } else if is_sample(cleared.text) and not since.text.is_blank() {
+      since.text
+    } else {
+      joined(cleared.text, since.text)
+    },
   }
 }
 
