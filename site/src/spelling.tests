@@ -81,7 +81,7 @@ type Role = letter | digit | ideograph | accent | invisible | apostrophe | in_nu
 
 // This goes by Unicode's categories, which the splitting doesn't use.
 fn role_of(character: Char) -> Role {
-  if unicode.nfkc("{character}") is "'" | "’" | "‘" | "‛" | "ʼ" | "′" or character == '´' {
+  if unicode.nfkc("{character}") is "'" | "’" | "‘" | "‛" | "ʼ" | "′" or character is '´' | '`' {
     return :apostrophe
   }
 
@@ -165,8 +165,8 @@ fn plain_form(characters: [Char]) -> Text {
   unicode.nfc(unicode.lower(straight.join("")))
 }
 
-// One character of each role, and a second where case or style could matter.
-const alphabet: List<Text> = ["e", "É", "7", "猫", "\u{301}", "\u{200e}", "'", "’", ",", "/"]
+// One character of each role, and more where case or style could matter.
+const alphabet: List<Text> = ["e", "É", "7", "猫", "\u{301}", "\u{200e}", "'", "’", "`", ",", "/"]
 
 test "every text of up to five characters is split as the plain model splits it" {
   set_time_limit(120s)
@@ -180,6 +180,16 @@ test "every text of up to five characters is split as the plain model splits it"
 test "a longer text is split as the plain model splits it" (picks: List<u8>) {
   text = picks.map(pick => alphabet[Int(pick) % alphabet.size]).join("")
   expect words(text) == plain_words(text)
+}
+
+test "any text has the same words, whichever sign is typed for its apostrophes" (picks: List<u8>) {
+  pieces = alphabet + ["😘", " "]
+  text = picks.map(pick => pieces[Int(pick) % pieces.size]).join("")
+  straight = mentions(text, counts_emoji: true).map(mention => mention.word)
+  for sign in "’‘‛ʼ´`′＇".chars {
+    typed = text.replace("'", "{sign}")
+    expect mentions(typed, counts_emoji: true).map(mention => mention.word) == straight
+  }
 }
 
 test "a word or a text of any length is kept whole" {
