@@ -36,8 +36,9 @@ later pictures are the ones that a reload would give.
 
 - A word is a run of letters and digits. Case and invisible marks don't matter, and accents do.
   "Don't" and "1,000" are one word each, "well-known" is two, and "cat", "cats" and "cat's" are all
-  different. A curled quote, a prime or ´ serves as an apostrophe, but a backtick doesn't. Each
-  Chinese character counts as a word, but other scripts that have no spaces aren't split.
+  different. A curled quote, a prime, ´ or a backtick serves as an apostrophe, which is only part of
+  a word between a letter or digit and a letter. Each Chinese character counts as a word, but other
+  scripts that have no spaces aren't split.
 - A word's rate is its count over the length of its text. That length includes skipped words. The
   list of little words that can be skipped is English only.
 - "Will" isn't a little word while it's a word of either writer's name, in any case, and nor is
@@ -210,12 +211,13 @@ words.
 **Proved.** Once a text is split into words, each word's count and the text's length are exact. No
 word is missed, made up or given twice, and each has a spelling that a writer used for it
 (`vocabulary`, `ranking`). The splitting counts no part of a text twice. It misses no a to z, A to Z
-or 0 to 9, and never cuts a run of them. No word holds an ASCII space or sign, other than `' . , :`
-(`spelling`). All of that holds with emoji counted or not.
+or 0 to 9, and never cuts a run of them. No word holds an ASCII space or sign, other than `' . , :` and a
+backtick. A backtick never begins or ends a word, and in one it's never followed by any ASCII but a
+letter (`spelling`). All of that holds with emoji counted or not.
 
 **Only tested.** Which spellings are the same word, even "Cat" and "cat". How the splitting treats
-`' . , :`, accents, other scripts and emoji. Every character in Unicode is tried, and so are
-mixtures of flags, tones and families. Every text of up to five characters from a set of ten is
+`' . , :`, backticks, accents, other scripts and emoji. Every character in Unicode is tried, and so are
+mixtures of flags, tones and families. Every text of up to five characters from a set of eleven is
 compared with a plain model. Also only tested are the figures on the card and in the table, the
 card's quotations, which word a click picks, and when "will" and "may" are skipped.
 

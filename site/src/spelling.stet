@@ -30,7 +30,7 @@ fn kind_of(character: Char) -> Kind {
   match character {
     'a'..='z' | 'A'..='Z' => :letter
     '0'..='9' => :digit
-    '\'' | '’' | '‘' | '‛' | 'ʼ' | '´' | '′' | '＇' => :apostrophe
+    '\'' | '’' | '‘' | '‛' | 'ʼ' | '´' | '`' | '′' | '＇' => :apostrophe
     '.' | ',' | ':' => :separator
     else => if character < '\u{80}' { :gap } else { kind_beyond_ascii(character) }
   }
@@ -67,9 +67,19 @@ table continues(last: Kind, between: Kind?, next: Kind) -> Bool {
 
 spec fn is_letter_or_digit(byte: u8) -> Bool { byte is 'a'..='z' | 'A'..='Z' | '0'..='9' }
 
-// Any space, sign or punctuation in ASCII, but for those in "don't", "3.5", "1,000" and "6:30".
+// Any space, sign or punctuation in ASCII, but for those in "don't", "don`t", "3.5", "1,000" and
+// "6:30".
 spec fn parts_words(byte: u8) -> Bool {
-  byte < 128 and not is_letter_or_digit(byte) and byte is not ('\'' | '.' | ',' | ':')
+  byte < 128 and not is_letter_or_digit(byte) and byte is not ('\'' | '`' | '.' | ',' | ':')
+}
+
+// Whether each backtick in the word is inside it, and isn't followed by any ASCII but a letter.
+spec fn has_no_stray_backtick(text: Str, start: Int, end: Int) -> Bool {
+  every at in start..end {
+    if text[at] == '`' {
+      start < at < end - 1 and text[at + 1] is 'a'..='z' | 'A'..='Z' | 128..=255
+    }
+  }
 }
 
 spec fn is_mid_word(text: Str, at: Int) -> Bool {
@@ -96,6 +106,7 @@ pub fn mentions(text: Str, counts_emoji: Bool = false) -> List<Mention> {
     every at in mention.start..mention.end { not parts_words(text[at]) }
   }
 
+  claim every mention in result { has_no_stray_backtick(text, mention.start, mention.end) }
   claim every mention in result { not is_mid_word(text, mention.end) }
 
   var spans = List<(Size, Size)>(), last = Kind.gap, between: Kind? = none, end: Size = 0
@@ -116,6 +127,15 @@ pub fn mentions(text: Str, counts_emoji: Bool = false) -> List<Mention> {
 
     invariant if last != :gap and between != some(:gap) {
       every i in spans[spans.size - 1].1..end { not parts_words(text[i]) }
+    }
+
+    invariant every span in spans { has_no_stray_backtick(text, span.0, span.1) }
+    invariant if last != :gap and between != some(:gap) {
+      every i in spans[spans.size - 1].1..end {
+        if text[i] == '`' {
+          between == some(:apostrophe) and (i == end - 1 or text[i + 1] >= 128)
+        }
+      }
     }
 
     invariant every span in spans { span.1 == end or not is_mid_word(text, span.1) }
@@ -158,7 +178,7 @@ fn mention_at(text: Str, start: Size, end: Size) -> Mention {
 // The form under which a spelling is counted. Case, the style of apostrophe, the way that an accent
 // was typed and invisible characters, which chat apps scatter about, make no difference to it.
 pub fn word_for(spelling: Str) -> Text {
-  if spelling.bytes.all(byte => byte < 128) { return spelling.lower_ascii() }
+  if spelling.bytes.all(byte => byte < 128 and byte != '`') { return spelling.lower_ascii() }
 
   // Only an emoji begins with a sign. Its joiners and tags are invisible, but say which one it is.
   var rest = spelling
