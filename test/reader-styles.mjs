@@ -17,6 +17,21 @@ const forAll = (...settings) => `* { ${settings.map((it) => `${it} !important`).
 const spaced = forAll("letter-spacing: .12em")
 const allSpaced = forAll("letter-spacing: .12em", "word-spacing: .16em", "line-height: 1.5")
 
+// These are the other ways in which a style can change how text is set.
+const others = [
+  forAll("letter-spacing: -1px"),
+  forAll("font: italic small-caps 300 condensed 20px/2 monospace"),
+  forAll("font-size-adjust: .7"),
+  forAll("font-kerning: none", "font-variant-ligatures: none", "text-rendering: optimizeSpeed"),
+  forAll(`font-feature-settings: "smcp", "kern" 0`, `font-variation-settings: "wght" 100`),
+  forAll("font-variant: oldstyle-nums super", "font-synthesis: none"),
+  forAll("text-transform: uppercase", "direction: rtl", "text-align: right"),
+  forAll("color: red", "text-shadow: 2px 2px red", "-webkit-text-stroke: 2px red"),
+
+  // A browser's own user style sheet outranks any rule of the page's, as this does.
+  `@layer { :not(#a#b#c) { letter-spacing: .12em !important } }`,
+]
+
 await withSite(process.env.SITE, async (open) => {
   let run
 
@@ -44,4 +59,10 @@ await withSite(process.env.SITE, async (open) => {
     await run(addStyle(css))
     assert.equal(await pourInto("Heart"), heart, `the heart is the same once ${css} is added`)
   }
+
+  const changed = []
+  for (const css of others) {
+    if (await openWith(css) !== cat) changed.push(css)
+  }
+  assert.deepEqual(changed, [], "no style changes the picture")
 })
