@@ -30,7 +30,8 @@ The texts, the choices and each stroke of a drawing are kept in the browser, are
 tab, and are sent nowhere. A blank pad opens on the container that was last drawn and poured into.
 
 If the browser's graphics process restarts, the picture or the drawing comes back by itself, and
-later pictures are the ones that a reload would give.
+later pictures are the ones that a reload would give. A reader's own text spacing applies to all of
+the page but the picture, which stays just as it is.
 
 ## How it reads the texts
 
@@ -156,6 +157,8 @@ later pictures are the ones that a reload would give.
   messages. A text that doesn't fit is still shown, but the page says that it wasn't saved, and a
   reload brings back the one before. With 50,000 messages, each key that's typed in a text takes
   most of a second.
+- A browser's user style sheet outranks the page's. Its spacing still can't reach the picture, but
+  `font-size-adjust` or a font feature that it forces on a canvas can, on the screen.
 - Emoji are those of Unicode 17, and the places that it keeps for later ones. They're drawn with the
   device's font, so one that it lacks is an empty box, and one in color doesn't show whose it is.
 
@@ -178,8 +181,8 @@ word's cells cover all its ink. Tests check that by plain geometry, and by readi
 screen and of saved pictures. They try long words, tall accents and several scripts in every
 ready-made container and a drawn one, and emoji in the ready-made ones. A script that the test
 machine has no font for is only tried as empty boxes. Which strokes make an outline is only tested
-too, with outlines that are cut up and shuffled at random. So is a restart of the graphics process,
-which has never been tried with a real GPU.
+too, with outlines that are cut up and shuffled at random. So are a reader's own styles, and a
+restart of the graphics process, which has never been tried with a real GPU.
 
 ### Any word that can't fit is listed
 
@@ -287,8 +290,9 @@ site in Chromium with two long texts, notes each word that's painted, and checks
 and size. test/long-words.mjs compares the sizes with and without a very long word. test/emoji.mjs
 checks the pixels of emoji, on the screen and in the saved picture, and test/fewer-words.mjs which
 words are in both when a number is chosen. test/graphics-restart.mjs compares the pixels with and
-without a restart. They're JavaScript because a page test can't watch a canvas being painted.
-test/long-chat.mjs times 50,000 messages, and looks through the browser's real storage.
+without a restart, and test/reader-styles.mjs with and without a reader's styles. They're JavaScript
+because a page test can't watch a canvas being painted. test/long-chat.mjs times 50,000 messages,
+and looks through the browser's real storage.
 
 | Job | Files |
 |-|-|

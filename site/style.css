@@ -107,6 +107,9 @@ aside > section, .lists > section {
 .stage { position: relative; width: min(100%, max(30rem, (100vh - 13.5rem) * 1000 / 760)) }
 .stage canvas { display: block; width: 100%; aspect-ratio: 1000 / 760; cursor: pointer }
 
+/* Words are painted as they were measured, off the page, so no reader's font settings may reach them. */
+.stage canvas { font: initial !important }
+
 .pad canvas {
   border-radius: 14px;
   outline: 1px dashed var(--gilt);

@@ -12,6 +12,9 @@ const sheet_height = 120
 const sheet_start = Point { x: 24.0, y: 78.0 }
 
 pub fn take_up_font(pen: CanvasRenderingContext2D) {
+  // A canvas on the page would take a reader's own spacing. This is in ems because Chromium can
+  // ignore "0px", which it thinks the pen already has.
+  pen.letter_spacing = "0em"
   pen.font = "bold {font_size}px {typeface}"
   pen.text_align = :left
   pen.text_baseline = :alphabetic
