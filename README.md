@@ -151,7 +151,8 @@ the page but the picture, which stays just as it is.
   name are one sender, and one whose name changed is two. A stamped line that was pasted into a
   message starts a new one. A link with no space before it in Japanese or Thai is within a word.
 - **Only a whole name matches a sender's.** "Ann" isn't "Ann Lee", so check the offer if the names
-  differ. Nor can it tell "Bo" from "BO", or go by names that have just been cleared.
+  differ. The offer can't tell "Bo" from "BO". Nor does it go by names that have just been cleared,
+  so undoing a clear after a chat is brought in can join one person's text to the other's.
 - Bringing a chat in has no Undo, and bringing it in twice counts it twice.
 - A browser keeps about five million characters for both texts, which is some 200,000 short
   messages. A text that doesn't fit is still shown, but the page says that it wasn't saved, and a
@@ -214,22 +215,23 @@ words.
 **Proved.** Once a text is split into words, each word's count and the text's length are exact. No
 word is missed, made up or given twice, and each has a spelling that a writer used for it
 (`vocabulary`, `ranking`). The splitting counts no part of a text twice. It misses no a to z, A to Z
-or 0 to 9, and never cuts a run of them. No word holds an ASCII space or sign, other than `' . , :` and a
-backtick. A backtick never begins or ends a word, and in one it's never followed by any ASCII but a
-letter (`spelling`). All of that holds with emoji counted or not.
+or 0 to 9, and never cuts a run of them. No word holds an ASCII space or sign, other than `' . , :`
+and a backtick. A backtick never begins or ends a word, and in one it's never followed by any ASCII
+but a letter (`spelling`). All of that holds with emoji counted or not.
 
 **Only tested.** Which spellings are the same word, even "Cat" and "cat". How the splitting treats
-`' . , :`, backticks, accents, other scripts and emoji. Every character in Unicode is tried, and so are
-mixtures of flags, tones and families. Every text of up to five characters from a set of eleven is
-compared with a plain model. Also only tested are the figures on the card and in the table, the
+`' . , :`, backticks, accents, other scripts and emoji. Every character in Unicode is tried, and so
+are mixtures of flags, tones and families. Every text of up to five characters from a set of eleven
+is compared with a plain model. Also only tested are the figures on the card and in the table, the
 card's quotations, which word a click picks, and when "will" and "may" are skipped.
 
 ### A chosen sender's words reach their writer, and nothing else from the chat does
 
 "Their writer" is the one that's chosen in the dialog.
 
-**Proved.** If there's a sender with each writer's name, each writer is offered one who has theirs.
-The offer is always two different senders, picked in the order that's given above (`offer`). Once a chat is read into messages, a sender's text has just their own, each once, in
+**Proved.** If two senders have the names that the writers will keep, each writer is offered one who
+has theirs. The offer is always two different senders, picked in the order that's given above
+(`offer`). Once a chat is read into messages, a sender's text has just their own, each once, in
 order and with a blank line between. Each sender is listed once, with their true count, by that
 count and then by who wrote first (`senders`). The text goes after any that the writer already had,
 or replaces the sample. The writer's name stays, unless it was blank or they were the sample
@@ -239,8 +241,8 @@ or replaces the sample. The writer's name stays, unless it was blank or they wer
 message. It can drop real words or let the app's phrases in, as Limits says. Tests make up chats in
 which each word is different, and see where each one ends up. They also check that the two chosen
 senders are the ones brought in, that cancelling changes nothing, and that nothing else is left on
-the page or in storage. Which names count as the same is only tested too, and so are the names that
-the dialog shows.
+the page or in storage. Which names count as the same is only tested too, and so is that the dialog
+shows the kept names and makes its offer by them.
 
 ### A very long word never makes another word smaller
 

@@ -107,7 +107,7 @@ aside > section, .lists > section {
 .stage { position: relative; width: min(100%, max(30rem, (100vh - 13.5rem) * 1000 / 760)) }
 .stage canvas { display: block; width: 100%; aspect-ratio: 1000 / 760; cursor: pointer }
 
-/* Words are painted as they were measured, off the page, so no reader's font settings may reach them. */
+/* Words are measured off the page, so a reader's font settings mustn't reach them on it. */
 .stage canvas { font: initial !important }
 
 .pad canvas {

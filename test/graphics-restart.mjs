@@ -29,7 +29,10 @@ await withSite(process.env.SITE, async (open, restartGraphics) => {
 
   // Begins the work in the page as the restart is asked for, and gives its answer once that's over.
   async function restartDuring(work) {
-    await run(`window.done = Promise.all([next("contextrestored"), (async () => { ${work} })()]); 0`)
+    await run(`void (window.done = Promise.all([
+      next("contextrestored"),
+      (async () => { ${work} })(),
+    ]))`)
     await restartGraphics()
     return (await run("window.done"))[1]
   }
