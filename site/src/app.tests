@@ -1,7 +1,7 @@
 import test_tabs { BrowserTab, css, wait }
 import ./page_steps {
-  anns_text, bos_text, choose_limit, description, numbered, open_ann_and_bo, open_page, open_with,
-  paste_text, settle,
+  anns_text, bos_text, caption, choose_limit, description, legend, lengths, numbered,
+  open_ann_and_bo, open_page, open_with, paste_text, settle,
 }
 
 with test_tabs
@@ -11,14 +11,14 @@ test "the page opens on a cat that's full of the sample letters" {
   tab = open_page()
   expect tab.color_at(css("canvas"), 5.0, 5.0).a == 0
   expect tab.color_at(css("canvas"), 600.0, 300.0).a == 255
-  expect tab.texts(css(".legend li")) == ["Nell", "Both", "Tomás"]
+  expect legend(tab) == ["Nell", "Both", "Tomás"]
   expect description(tab).starts_with("The largest words: love, Biscuit, home")
 }
 
 test "the slider moves from shared words to favorites, by rates" {
   set_time_limit(120s)
   tab = open_ann_and_bo()
-  expect tab.texts(css(".length")) == ["20 words", "5 words"]
+  expect lengths(tab) == ["20 words", "5 words"]
   expect description(tab) == "The largest words: bread, home, sea, Oven, gull"
   tab.click("What they share")
   settle()
@@ -40,7 +40,7 @@ test "the slider says so when it has nothing to emphasize" {
   expect tab.is_visible(
     "Both writers use each of these words at the same rate, so none stands out."
   )
-  expect tab.is_visible("All 2 words fit.")
+  expect caption(tab) == "All 2 words fit."
 }
 
 test "the slider says so when the only words that it could emphasize are left off" {
@@ -67,7 +67,7 @@ test "the texts, the names and the slider survive a reload" {
   tab.click("Their favorites")
   tab.reload()
   expect tab.value("First writer's text") == anns_text and tab.value("Emphasis") == "100"
-  expect tab.texts(css(".legend li")) == ["Ada", "Both", "Bo"]
+  expect legend(tab) == ["Ada", "Both", "Bo"]
 }
 
 test "typing a name doesn't pack the words again, unless it frees one" {
@@ -85,7 +85,7 @@ test "clearing empties the picture, and the sample can be brought back" {
   tab.click("Use your own")
   settle()
   expect tab.is_focused("First writer's text") and description(tab) == "An empty container"
-  expect tab.texts(css(".legend li")) == ["First writer", "Both", "Second writer"]
+  expect legend(tab) == ["First writer", "Both", "Second writer"]
   tab.click("Load the sample")
   expect tab.is_visible("Sample letters")
 }
@@ -98,7 +98,7 @@ test "undoing a clear brings both texts back, and keeps what has been typed sinc
   tab.click("Undo")
   expect tab.value("First writer's text") == "{anns_text}\n\nnew"
   expect tab.value("Second writer's text") == bos_text
-  expect tab.texts(css(".legend li")) == ["Ann", "Both", "Zoe"]
+  expect legend(tab) == ["Ann", "Both", "Zoe"]
 }
 
 test "undoing a clear drops a sample that was loaded since, and keeps a name typed over it" {
@@ -108,10 +108,10 @@ test "undoing a clear drops a sample that was loaded since, and keeps a name typ
   tab.click("Load the sample")
   tab.type("First writer's name", "Annie")
   tab.click("Undo")
-  expect tab.texts(css(".length")) == ["3 words", "2 words"]
+  expect lengths(tab) == ["3 words", "2 words"]
   expect tab.value("First writer's text") == "my own letter"
   expect tab.value("Second writer's text") == "his reply"
-  expect tab.texts(css(".legend li")) == ["Annie", "Both", "Bo"]
+  expect legend(tab) == ["Annie", "Both", "Bo"]
 }
 
 test "undoing a clear only brings a renamed sample back if no text has been typed since" {
@@ -122,7 +122,7 @@ test "undoing a clear only brings a renamed sample back if no text has been type
   tab.click("Clear both")
   tab.type("First writer's text", typed)
   tab.click("Undo")
-  expect tab.value("First writer's name") == "Ann" and tab.texts(css(".length"))[0] == length
+  expect tab.value("First writer's name") == "Ann" and lengths(tab)[0] == length
 }
 
 test "the sample isn't offered over names that have been typed" {
@@ -131,7 +131,7 @@ test "the sample isn't offered over names that have been typed" {
   tab.click("Clear both")
   tab.click("Load the sample")
   tab.click("Undo")
-  expect tab.texts(css(".legend li")) == ["Ann", "Both", "Bo"]
+  expect legend(tab) == ["Ann", "Both", "Bo"]
 }
 
 test "files replace the sample, and then add up" {

@@ -1,6 +1,8 @@
 import test_tabs { BrowserTab, css, role }
 import ./chat_samples { bracketed_chat, dashed_chat, group_chat }
-import ./page_steps { counts_shown, open_ann_and_bo, open_page, open_with, paste_text, settle }
+import ./page_steps {
+  counts_shown, legend, lengths, open_ann_and_bo, open_page, open_with, paste_text, settle,
+}
 
 with test_tabs
 
@@ -21,7 +23,7 @@ fn choose_file(tab: BrowserTab, name: Str, bytes: [u8]) {
   tab.type(css("dialog input[type=file]"), name)
 }
 
-fn listed(tab: BrowserTab) -> List<Text> {
+fn senders_listed(tab: BrowserTab) -> List<Text> {
   tab.texts(css("dialog li > *")).chunks(2).map(parts => parts.join(", "))
 }
 
@@ -43,8 +45,6 @@ fn fields(tab: BrowserTab) -> List<Text> {
   ])
 }
 
-fn lengths(tab: BrowserTab) -> List<Text> { tab.texts(css(".length")) }
-
 fn quotes(tab: BrowserTab, word: Str) -> List<Text> {
   tab.click(word)
   tab.texts(css(".word-card q"))
@@ -60,10 +60,10 @@ test "a chat replaces the sample, pasted or as a file from Windows, and outlasts
     choose_file(tab, "chat.txt", "\u{feff}{dashed_chat.replace("\n", "\r\n")}\r\n".bytes)
   }
 
-  expect listed(tab) == ["Ann Lee, 3 messages", "Bo, 2 messages"]
+  expect senders_listed(tab) == ["Ann Lee, 3 messages", "Bo, 2 messages"]
   tab.click("Bring it in")
   for _ in 0..2 {
-    expect tab.texts(css(".legend li")) == ["Ann Lee", "Both", "Bo"]
+    expect legend(tab) == ["Ann Lee", "Both", "Bo"]
     expect lengths(tab) == ["8 words", "7 words"]
     tab.type("Rows per page", "25")
     expect counts_shown(tab) == [
@@ -80,7 +80,7 @@ test "of two senders with as many messages, the one who wrote first is the first
   set_time_limit(120s)
   tab = open_page()
   paste_chat(tab, bracketed_chat)
-  expect listed(tab) == ["Bo, 1 message", "Ann, 1 message"]
+  expect senders_listed(tab) == ["Bo, 1 message", "Ann, 1 message"]
   tab.click("Bring it in")
   expect fields(tab) == ["Bo", "goodnight moon", "Ann", "the image omitted my ears"]
 }
@@ -95,7 +95,7 @@ test "a later chat gives each writer their own words, though the other has now w
   settle()
 
   paste_chat(tab, chat_of(["Bo: goal", "Bo: goal", "Ann: bow"]))
-  expect listed(tab) == ["Bo, 2 messages", "Ann, 1 message"]
+  expect senders_listed(tab) == ["Bo, 2 messages", "Ann, 1 message"]
   expect offered(tab) == ["Ann", "Bo"]
   expect_labels(tab, ["First writer: Ann", "Second writer: Bo"])
   tab.click("Bring it in")
@@ -129,7 +129,7 @@ test "one choice can be changed, and the other stays as it was offered" {
   expect_labels(tab, ["First writer: Annie", "Second writer"])
   choose(tab, "Second writer", "Ann Lee")
   tab.click("Bring it in")
-  expect tab.texts(css(".legend li")) == ["Annie", "Both", "Ann Lee"]
+  expect legend(tab) == ["Annie", "Both", "Ann Lee"]
   expect counts_shown(tab) == ["tea 0 1", "zebra 3 0"]
 }
 
@@ -148,7 +148,7 @@ test "any two different senders can be chosen, and nothing of the others is kept
   set_time_limit(120s)
   tab = open_page()
   paste_chat(tab, group_chat)
-  expect listed(tab) == ["Cy, 3 messages", "Ann, 2 messages", "Bo, 1 message"]
+  expect senders_listed(tab) == ["Cy, 3 messages", "Ann, 2 messages", "Bo, 1 message"]
   expect offered(tab) == ["Cy", "Ann"]
 
   choose(tab, "First writer", "Ann")

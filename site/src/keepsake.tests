@@ -1,7 +1,8 @@
-import json
 import test_tabs { BrowserTab, css }
-import ./page_steps { counts_shown, choose_limit, numbered, open_page, open_tea_and_jam, settle }
-import ./sketch { Dot }
+import ./page_steps {
+  caption, choose_limit, lengths, numbered, open_page, open_tea_and_jam, pour_into_drawing,
+  rows_shown, settle, unplaced_words,
+}
 
 with test_tabs
 
@@ -13,16 +14,14 @@ fn the_25() -> List<Text> {
 
 fn choice_shown(tab: BrowserTab) -> List<Text> { tab.texts(css(".word-limit option:checked")) }
 
-// A test can't read words off the canvas. But none fits a sliver, so each kept word is listed.
 fn pour_into_sliver(tab: BrowserTab) {
-  corners = [(100, 100), (900, 100), (900, 106), (100, 106)].map(((x, y)) => Dot { x, y })
-  tab.store(:local, "drawing", json.encode(Sketch { strokes: [corners] }))
-  tab.click("Yours")
+  pour_into_drawing(tab, [[(100, 100), (900, 100), (900, 106), (100, 106)]])
 }
 
-fn listed(tab: BrowserTab) -> List<Text> {
+// A test can't read words off the canvas. But none fits the sliver, so each kept word is listed.
+fn words_kept(tab: BrowserTab) -> List<Text> {
   settle()
-  tab.texts(css("#left-out li")).sorted()
+  unplaced_words(tab).sorted()
 }
 
 test "all the words are kept until a number is chosen, and that outlasts a reload" {
@@ -30,15 +29,15 @@ test "all the words are kept until a number is chosen, and that outlasts a reloa
   tab = open_tea_and_jam()
   pour_into_sliver(tab)
   everything = (the_25() + numbered("b", 6, 15)).sorted()
-  expect choice_shown(tab) == ["All"] and listed(tab) == everything
+  expect choice_shown(tab) == ["All"] and words_kept(tab) == everything
   choose_limit(tab, "50")
-  expect listed(tab) == everything
+  expect words_kept(tab) == everything
   choose_limit(tab, "25")
-  expect listed(tab) == the_25()
+  expect words_kept(tab) == the_25()
   tab.reload()
-  expect choice_shown(tab) == ["25"] and listed(tab) == the_25()
+  expect choice_shown(tab) == ["25"] and words_kept(tab) == the_25()
   choose_limit(tab, "All")
-  expect listed(tab) == everything
+  expect words_kept(tab) == everything
 }
 
 test "the same words are kept wherever the slider is" {
@@ -48,7 +47,7 @@ test "the same words are kept wherever the slider is" {
   choose_limit(tab, "25")
   for emphasis in ["100", "0", "35"] {
     tab.type("Emphasis", emphasis)
-    expect listed(tab) == the_25()
+    expect words_kept(tab) == the_25()
   }
 }
 
@@ -59,9 +58,9 @@ test "a word that's set aside gives its place to the next, until it's put back" 
   choose_limit(tab, "25")
   tab.click("tea")
   tab.click("Set aside")
-  expect listed(tab) == (the_25().filter(word => word != "tea") + ["b06"]).sorted()
+  expect words_kept(tab) == (the_25().filter(word => word != "tea") + ["b06"]).sorted()
   tab.click("Put back tea")
-  expect listed(tab) == the_25()
+  expect words_kept(tab) == the_25()
 }
 
 test "emoji and little words take places only while they're counted" {
@@ -69,22 +68,22 @@ test "emoji and little words take places only while they're counted" {
   tab = open_tea_and_jam("the the 😘😘")
   pour_into_sliver(tab)
   choose_limit(tab, "25")
-  expect listed(tab) == the_25()
+  expect words_kept(tab) == the_25()
   tab.click("Count emoji")
   with_emoji = the_25().filter(word => word != "b05") + ["😘"]
-  expect listed(tab) == with_emoji
+  expect words_kept(tab) == with_emoji
   tab.click("Skip little words, like “the” and “of”")
-  expect listed(tab) == (with_emoji.filter(word => word != "b04") + ["the"]).sorted()
+  expect words_kept(tab) == (with_emoji.filter(word => word != "b04") + ["the"]).sorted()
 }
 
 test "the choice changes no length, and nothing in the table" {
   set_time_limit(120s)
   tab = open_tea_and_jam()
   tab.type("Rows per page", "50")
-  cells = tab.texts(css("tbody td"))
+  rows = rows_shown(tab)
   choose_limit(tab, "25")
-  expect tab.texts(css(".length")) == ["26 words", "26 words"]
-  expect counts_shown(tab).size == 35 and tab.texts(css("tbody td")) == cells
+  expect lengths(tab) == ["26 words", "26 words"]
+  expect rows.size == 35 and rows_shown(tab) == rows
 }
 
 test "a keepsake that was stored before there was a limit opens with its choices, and on All" {
@@ -96,7 +95,7 @@ test "a keepsake that was stored before there was a limit opens with its choices
   settle()
   expect tab.attribute("Whale", "aria-pressed") == "true" and tab.is_checked("Count emoji")
   expect tab.texts(css(".set-aside s")) == ["tea"] and choice_shown(tab) == ["All"]
-  expect tab.texts(css(".caption")) == ["All 34 words fit."]
+  expect caption(tab) == "All 34 words fit."
 }
 
 test "the keyboard reaches the choice after the checkboxes, and a second tab follows it" {

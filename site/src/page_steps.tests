@@ -1,6 +1,7 @@
 // Steps that several files of page tests share.
 import json
 import test_tabs { BrowserTab, css, open_blank_tab, wait }
+import ./sketch { Dot, Sketch }
 import ./writers { Writer }
 
 // Ann's text has 20 words and Bo's has 5. So Ann has more of "home", but Bo has the same rate.
@@ -55,10 +56,39 @@ pub fn paste_text(tab: BrowserTab, target: Str, text: Str) {
   tab.paste(target, text)
 }
 
+// The points that a stroke goes through, in the picture's units.
+pub type Corners = List<(Int, Int)>
+
+pub fn store_drawing(tab: BrowserTab, strokes: List<Corners>) {
+  dots = strokes.map(corners => corners.map(((x, y)) => Dot { x, y }))
+  tab.store(:local, "drawing", json.encode(Sketch { strokes: dots }))
+}
+
+pub fn pour_into_drawing(tab: BrowserTab, strokes: List<Corners>) {
+  store_drawing(tab, strokes)
+  tab.click("Yours")
+}
+
 // What the picture tells a screen reader.
 pub fn description(tab: BrowserTab) -> Text { tab.name_of(css("canvas")) }
 
+pub fn caption(tab: BrowserTab) -> Text {
+  [only] = tab.texts(css(".caption")) else panic("the picture has one caption")
+  only
+}
+
+pub fn legend(tab: BrowserTab) -> List<Text> { tab.texts(css(".legend li")) }
+pub fn lengths(tab: BrowserTab) -> List<Text> { tab.texts(css(".length")) }
+
+// The words that are listed as not fitting.
+pub fn unplaced_words(tab: BrowserTab) -> List<Text> { tab.texts(css("#left-out li")) }
+
+// The table's rows in order, each cut down to its first few cells.
+pub fn rows_shown(tab: BrowserTab, columns: Size = 6) -> List<Text> {
+  tab.texts(css("tbody td")).chunks(6).map(cells => cells[..columns].join(" "))
+}
+
 // Each row's word, in small letters, and its two counts.
 pub fn counts_shown(tab: BrowserTab) -> List<Text> {
-  tab.texts(css("tbody td")).chunks(6).map(cells => cells[..3].join(" ").lower_ascii()).sorted()
+  rows_shown(tab, columns: 3).map(row => row.lower_ascii()).sorted()
 }

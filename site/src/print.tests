@@ -1,11 +1,10 @@
 import json
 import test_tabs { BrowserTab, css, wait }
 import ./page_steps {
-  anns_text, bos_text, choose_limit, numbered, open_ann_and_bo, open_page, open_tea_and_jam,
-  open_with, settle,
+  Corners, anns_text, bos_text, choose_limit, numbered, open_ann_and_bo, open_page,
+  open_tea_and_jam, open_with, pour_into_drawing, settle, unplaced_words,
 }
 import ./png_reader { Bitmap, read_png }
-import ./sketch { Dot, Sketch }
 import ./spelling { is_very_long }
 
 with test_tabs
@@ -92,20 +91,17 @@ test "long words, tall accents and other scripts keep clear of their neighbors" 
   uses = awkward_words.map(word => "{word} ".repeat(if is_very_long(word) { 1 } else { 6 }))
   tab = open_with(uses.join(""), fillers.join(" "))
   expect_no_paints_touch(read_png(saved_png(tab)), least_ink: 200_000)
-  listed = tab.texts(css("#left-out li"))
-  expect not listed.is_empty() and awkward_words.all(word => not listed.has(word))
+  unplaced = unplaced_words(tab)
+  expect not unplaced.is_empty() and awkward_words.all(word => not unplaced.has(word))
 }
-
-fn stroke_through(corners: [(Int, Int)]) -> List<Dot> { corners.map(((x, y)) => Dot { x, y }) }
 
 test "in a drawn container, no word touches an outline or a loose line" {
   set_time_limit(120s)
-  bow_tie = stroke_through([(4, 4), (996, 756), (996, 4), (4, 756)])
-  knot = stroke_through([(500, 150), (700, 380), (500, 610), (300, 380)])
-  whisker = stroke_through([(40, 300), (960, 460)])
+  bow_tie: Corners = [(4, 4), (996, 756), (996, 4), (4, 756)]
+  knot: Corners = [(500, 150), (700, 380), (500, 610), (300, 380)]
+  whisker: Corners = [(40, 300), (960, 460)]
   tab = open_page()
-  tab.store(:local, "drawing", json.encode(Sketch { strokes: [bow_tie, knot, whisker] }))
-  tab.click("Yours")
+  pour_into_drawing(tab, [bow_tie, knot, whisker])
   expect_no_paints_touch(read_png(saved_png(tab)))
 }
 
@@ -122,12 +118,11 @@ fn paints_down_middle(bitmap: Bitmap) -> List<Paint?> {
 
 test "words lie across the middle of a heart that was saved as two halves, but not across a line in it" {
   set_time_limit(120s)
-  left = stroke_through([(500, 200), (380, 50), (200, 50), (90, 200), (150, 400), (500, 720)])
-  right = left.map(dot => Dot { x: 1000 - dot.x, y: dot.y })
-  line = stroke_through([(450, 420), (550, 420)])
+  left: Corners = [(500, 200), (380, 50), (200, 50), (90, 200), (150, 400), (500, 720)]
+  right = left.map(((x, y)) => (1000 - x, y))
+  line: Corners = [(450, 420), (550, 420)]
   tab = open_page()
-  tab.store(:local, "drawing", json.encode(Sketch { strokes: [left, right, line] }))
-  tab.click("Yours")
+  pour_into_drawing(tab, [left, right, line])
   bitmap = read_png(saved_png(tab))
   expect_no_paints_touch(bitmap)
 
@@ -172,8 +167,8 @@ test "each word that isn't listed is painted once, and touches no other of its c
   text = List.filled_by(words.size, i => "{words[i]} ".repeat(1 + 60 / (i + 1))).join("")
   tab = open_with(text, "")
   tab.click(css("#left-out button"))
-  listed = Set.of(tab.texts(css("#left-out li")))
-  painted = words.filter(word => not listed.has(word))
+  unplaced = Set.of(unplaced_words(tab))
+  painted = words.filter(word => not unplaced.has(word))
   expect painted.size > 200
   expect count_patches(read_png(saved_png(tab))) == painted.sum(word => word.size)
 }

@@ -1,5 +1,5 @@
 import test_tabs { BrowserTab, css, open_blank_tab }
-import ./page_steps { open_ann_and_bo, open_page, open_with, settle }
+import ./page_steps { caption, open_ann_and_bo, open_page, open_with, settle, store_drawing }
 
 with test_tabs
 
@@ -35,7 +35,7 @@ test "the words pour into a drawn container, which is still there after a reload
   draw(tab, square)
   tab.click("Pour the words in")
   settle()
-  expect shows_square(tab) and tab.is_visible("All 7 words fit.")
+  expect shows_square(tab) and caption(tab) == "All 7 words fit."
   tab.reload()
   settle()
   expect shows_square(tab) and tab.attribute("Yours", "aria-pressed") == "true"
@@ -69,14 +69,14 @@ test "a house of five straight strokes holds words, but not while it has a gap" 
   expect not tab.is_disabled("Pour the words in")
   tab.click("Pour the words in")
   settle()
-  expect shows_house(tab) and tab.is_visible("All 7 words fit.")
+  expect shows_house(tab) and caption(tab) == "All 7 words fit."
 
   tab.click("Draw")
   tab.click("Undo stroke")
   expect has_strokes(tab, "4 strokes") and tab.is_disabled("Pour the words in")
   tab.reload()
   settle()
-  expect shows_house(tab) and tab.is_visible("All 7 words fit.")
+  expect shows_house(tab) and caption(tab) == "All 7 words fit."
 }
 
 test "the pad and the full shelf fit a small phone" {
@@ -159,7 +159,7 @@ test "Undo doesn't erase a stroke that another tab has added" {
 test "a blank pad opens on the saved container, unless it has just been wiped" {
   set_time_limit(120s)
   tab = open_with("", "")
-  tab.store(:local, "drawing", `{"strokes": [[{"x": 9, "y": 9}, {"x": 99, "y": 9}]]}`)
+  store_drawing(tab, [[(9, 9), (99, 9)]])
   tab.click("Draw")
   expect has_strokes(tab, "1 stroke")
   tab.click("Wipe")
@@ -214,7 +214,7 @@ test "a container can be drawn and poured into with the keyboard alone" {
   expect has_strokes(tab, "2 strokes")
   tab.press_in("Pour the words in", "enter")
   settle()
-  expect shows_square(tab) and tab.is_visible("All 2 words fit.")
+  expect shows_square(tab) and caption(tab) == "All 2 words fit."
 }
 
 test "the keyboard's pen can draw an outline one side at a time" {
@@ -229,7 +229,7 @@ test "the keyboard's pen can draw an outline one side at a time" {
   expect has_strokes(tab, "4 strokes") and not tab.is_disabled("Pour the words in")
   tab.press_in("Pour the words in", "enter")
   settle()
-  expect shows_square(tab) and tab.is_visible("All 2 words fit.")
+  expect shows_square(tab) and caption(tab) == "All 2 words fit."
 }
 
 test "an interrupted touch leaves no stroke, and a second finger doesn't join in" {

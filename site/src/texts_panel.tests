@@ -1,5 +1,5 @@
 import test_tabs { BrowserTab, css }
-import ./page_steps { counts_shown, description, open_with, settle }
+import ./page_steps { caption, counts_shown, description, lengths, open_with, rows_shown, settle }
 
 with test_tabs
 
@@ -10,8 +10,6 @@ fn open_with_emoji() -> BrowserTab {
   open_with("love{heart}❤ you 😘😘😘 👍🏽 ©", "{family} 🇵🇹 👍 {heart} love #1")
 }
 
-fn lengths(tab: BrowserTab) -> List<Text> { tab.texts(css(".length")) }
-
 test "emoji are counted once that's chosen, and the choice outlasts a reload" {
   set_time_limit(120s)
   tab = open_with_emoji()
@@ -21,7 +19,7 @@ test "emoji are counted once that's chosen, and the choice outlasts a reload" {
   for _ in 0..2 {
     settle()
     expect tab.is_checked("Count emoji") and lengths(tab) == ["8 words", "6 words"]
-    expect tab.texts(css("tbody td")).chunks(6).map(cells => cells.join(" ")) == [
+    expect rows_shown(tab) == [
       "{heart} 2 1 250.0 166.7 Both",
       "😘 3 0 375.0 0.0 Ann",
       "love 1 1 125.0 166.7 Both",
@@ -31,7 +29,7 @@ test "emoji are counted once that's chosen, and the choice outlasts a reload" {
       "{family} 0 1 0.0 166.7 Bo",
       "👍🏽 1 0 125.0 0.0 Ann",
     ]
-    expect tab.is_visible("All 8 words fit.")
+    expect caption(tab) == "All 8 words fit."
     expect description(tab).starts_with("The largest words: {heart}, 😘, love")
     tab.reload()
   }
@@ -51,7 +49,7 @@ test "an emoji is picked, quoted, set aside and searched for like any word" {
   tab.click("Set aside")
   tab.reload()
   settle()
-  expect lengths(tab) == ["8 words", "6 words"] and tab.is_visible("All 7 words fit.")
+  expect lengths(tab) == ["8 words", "6 words"] and caption(tab) == "All 7 words fit."
   expect not counts_shown(tab).has("😘 3 0")
 
   tab.click("Put back 😘")

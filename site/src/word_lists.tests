@@ -2,8 +2,9 @@ import json
 import test_tabs { BrowserTab, css, role }
 import ./little_words { little_words }
 import ./page_steps {
-  bos_text, choose_limit, counts_shown, description, numbered, open_ann_and_bo, open_page,
-  open_tea_and_jam, open_with, paste_text, settle,
+  bos_text, caption, choose_limit, counts_shown, description, lengths, numbered, open_ann_and_bo,
+  open_page, open_tea_and_jam, open_with, paste_text, pour_into_drawing, rows_shown, settle,
+  unplaced_words,
 }
 import ./writers { Writer }
 
@@ -12,7 +13,7 @@ with test_tabs
 test "the table has each word's counts, rates and owner" {
   set_time_limit(120s)
   tab = open_ann_and_bo()
-  expect tab.texts(css("tbody td")).chunks(6).map(cells => cells.join(" ")) == [
+  expect rows_shown(tab) == [
     "bread 1 3 50.0 600.0 Bo",
     "home 4 1 200.0 200.0 Both",
     "sea 6 0 300.0 0.0 Ann",
@@ -21,7 +22,7 @@ test "the table has each word's counts, rates and owner" {
     "moon 1 0 50.0 0.0 Ann",
     "tide 1 0 50.0 0.0 Ann",
   ]
-  expect tab.texts(css(".caption")) == ["All 7 words fit."]
+  expect caption(tab) == "All 7 words fit."
   expect not tab.is_visible("Words that didn't fit")
 }
 
@@ -53,13 +54,13 @@ test "Will and May are in their own keepsake, for as long as those are their nam
   others: List<Text> = ["bring 1 1", "cake 0 1", "dear 1 1", "love 1 1", "miss 1 0", "tea 1 0"]
   tab = open_will_and_may()
   expect counts_shown(tab) == (others + ["will 2 1", "may 2 2"]).sorted()
-  expect tab.texts(css(".length")) == ["12 words", "8 words"] and tab.is_visible("All 8 words fit.")
+  expect lengths(tab) == ["12 words", "8 words"] and caption(tab) == "All 8 words fit."
 
   tab.type("First writer's name", "William")
   tab.type("Second writer's name", "You")
   settle()
   expect counts_shown(tab) == others
-  expect tab.texts(css(".length")) == ["12 words", "8 words"] and tab.is_visible("All 6 words fit.")
+  expect lengths(tab) == ["12 words", "8 words"] and caption(tab) == "All 6 words fit."
 }
 
 test "a writer's name can still be set aside" {
@@ -99,8 +100,8 @@ test "a word that's too long for the container is listed" {
   endless = "m{"e".repeat(300)}ow"
   paste_text(tab, "Second writer's text", "{bos_text} {endless}")
   settle()
-  expect tab.texts(css(".caption")) == ["7 words fit, and 1 didn't."]
-  expect tab.is_visible("Words that didn't fit") and tab.texts(css("#left-out li")) == [endless]
+  expect caption(tab) == "7 words fit, and 1 didn't."
+  expect tab.is_visible("Words that didn't fit") and unplaced_words(tab) == [endless]
 }
 
 test "a very long word is listed, and doesn't make short vows tiny so as to fit" {
@@ -115,11 +116,11 @@ test "a very long word is listed, and doesn't make short vows tiny so as to fit"
     You are my best friend and my home.
     """
   tab = open_with("{anns_vows} {long_word}", bos_vows)
-  expect tab.texts(css(".caption")) == ["16 words fit, and 1 didn't."]
-  expect tab.texts(css("#left-out li")) == [long_word]
+  expect caption(tab) == "16 words fit, and 1 didn't."
+  expect unplaced_words(tab) == [long_word]
   tab.type(css("input[type=search]"), "Sooo")
   settle()
-  expect tab.texts(css("tbody td"))[..3] == [long_word, "1", "0"]
+  expect rows_shown(tab, columns: 3)[0] == "{long_word} 1 0"
 }
 
 test "very long words don't use up the tries of the others, however many come first" {
@@ -127,7 +128,7 @@ test "very long words don't use up the tries of the others, however many come fi
   codes = List.filled_by(850, i => i.zero_pad(24))
   tab = open_with("{codes.join(" ")} tea cake", "")
   expect description(tab) == "The largest words: cake, tea"
-  expect tab.texts(css(".caption")) == ["2 words fit, and 850 didn't."]
+  expect caption(tab) == "2 words fit, and 850 didn't."
 }
 
 test "of more words than any container holds, each is either in the picture or listed" {
@@ -138,30 +139,28 @@ test "of more words than any container holds, each is either in the picture or l
   settle()
   expect tab.count(css("#left-out li")) == 80
   tab.click(css("#left-out button"))
-  listed = Set.of(tab.texts(css("#left-out li")))
-  expect 200 <= listed.size < 800 and not listed.has("word7")
-  expect tab.texts(css(".caption")) == ["{1000 - listed.size} words fit, and {listed.size} didn't."]
+  unplaced = Set.of(unplaced_words(tab))
+  expect 200 <= unplaced.size < 800 and not unplaced.has("word7")
+  expect caption(tab) == "{1000 - unplaced.size} words fit, and {unplaced.size} didn't."
 }
 
 test "however many words there are, they aren't listed while the container has plenty of room" {
   set_time_limit(180s)
   numbers = List.filled_by(1000, i => "{i}").join(" ")
   tab = open_with("{"love ".repeat(200)}{numbers}", "")
-  corners = `{"x": 4, "y": 4}, {"x": 996, "y": 4}, {"x": 996, "y": 756}, {"x": 4, "y": 756}`
-  tab.store(:local, "drawing", "\{\"strokes\": [[{corners}]]}")
-  tab.click("Yours")
+  pour_into_drawing(tab, [[(4, 4), (996, 4), (996, 756), (4, 756)]])
   settle()
-  expect tab.texts(css(".caption")) == ["All 1,001 words fit."]
+  expect caption(tab) == "All 1,001 words fit."
 }
 
 test "the caption says why the container is empty" {
   tab = open_page()
   tab.click("Use your own")
   settle()
-  expect tab.texts(css(".caption")) == ["Paste some writing to fill it."]
+  expect caption(tab) == "Paste some writing to fill it."
   tab.type("First writer's text", "of the")
   settle()
-  expect tab.texts(css(".caption")) == ["Every word is being skipped."]
+  expect caption(tab) == "Every word is being skipped."
 }
 
 test "the caption doesn't say that pasted words are being skipped, while they're packed" {
@@ -173,13 +172,13 @@ test "the caption doesn't say that pasted words are being skipped, while they're
       settle()
     },
   )
-  expect tab.is_visible("All 3 words fit.")
+  expect caption(tab) == "All 3 words fit."
 }
 
 fn is_caption_true(tab: BrowserTab) -> Bool {
-  has_text = tab.texts(css(".length")) != ["0 words", "0 words"]
+  has_text = lengths(tab) != ["0 words", "0 words"]
   has_rows = tab.count(css("tbody button.link")) > 0
-  match tab.texts(css(".caption"))[0] {
+  match caption(tab) {
     "Paste some writing to fill it." => not has_text
     "Every word is being skipped." => has_text and not has_rows
     else => true
@@ -199,7 +198,7 @@ test "at no moment between any two states does the caption give a false reason f
       }
     },
   )
-  expect tab.is_visible("The one word fits.")
+  expect caption(tab) == "The one word fits."
 }
 
 test "showing all the words that didn't fit shows every one of thousands, the heaviest first" {
@@ -209,26 +208,23 @@ test "showing all the words that didn't fit shows every one of thousands, the he
   expect tab.count(css("#left-out li")) == 80
   label = tab.texts(css("#left-out button"))
   tab.click(css("#left-out button"))
-  listed = tab.texts(css("#left-out li"))
-  expect label == ["Show all {listed.size.with_commas()}"]
-  expect listed == listed.sorted() and listed[listed.size - 5200..] == words[800..]
-  expect tab.texts(css(".caption"))
-    == ["{6000 - listed.size} words fit, and {listed.size.with_commas()} didn't."]
+  unplaced = unplaced_words(tab)
+  expect label == ["Show all {unplaced.size.with_commas()}"]
+  expect unplaced == unplaced.sorted() and unplaced[unplaced.size - 5200..] == words[800..]
+  expect caption(tab)
+    == "{6000 - unplaced.size} words fit, and {unplaced.size.with_commas()} didn't."
   expect tab.is_visible("1–10 of 6,000")
   tab.click("Show fewer")
-  expect tab.texts(css("#left-out li")) == listed[..80]
+  expect unplaced_words(tab) == unplaced[..80]
 }
 
 test "counts in the thousands are shown exactly, and not rounded" {
   tab = open_with("{"sea ".repeat(12_345)}gull", "{"gull ".repeat(1001)}sea")
-  expect tab.texts(css(".length")) == ["12,346 words", "1,002 words"]
-  expect tab.texts(css("tbody td")).chunks(6).map(cells => cells.join(" "))
-    == ["sea 12345 1 999.9 1.0 Ann", "gull 1 1001 0.081 999.0 Bo"]
+  expect lengths(tab) == ["12,346 words", "1,002 words"]
+  expect rows_shown(tab) == ["sea 12345 1 999.9 1.0 Ann", "gull 1 1001 0.081 999.0 Bo"]
   expect tab.texts(css(".figures"))
     == ["12,345 times, or 999.9 per 1,000", "1 time, or 1.0 per 1,000"]
 }
-
-fn caption(tab: BrowserTab) -> Text { tab.texts(css(".caption"))[0] }
 
 test "the caption adds how many words are left off, if any are, and they aren't listed" {
   set_time_limit(120s)
@@ -273,7 +269,7 @@ test "a kept word that doesn't fit is listed, and isn't replaced" {
   tab = open_with("{endless} {endless} {numbered("a", 1, 25).join(" ")}", "")
   choose_limit(tab, "25")
   expect caption(tab) == "24 words fit, and 1 didn't. Another 1 is left off."
-  expect tab.texts(css("#left-out li")) == [endless]
+  expect unplaced_words(tab) == [endless]
 }
 
 test "at no moment while the limit changes do the caption's numbers fail to add up" {
