@@ -1,9 +1,7 @@
-import ./silhouette { Silhouette }
+import ./fixtures { box_of }
 
 // Its open cells are in columns and rows 52 to 147.
-fn square_board() -> Board {
-  Board(Room.inside(Silhouette.from_paths(["M 100 100 L 300 100 L 300 300 L 100 300 Z"])))
-}
+fn square_board() -> Board { Board(Room.inside(box_of(200, 200, margin: 100))) }
 
 // Ten cells wide, with one more standing on its first.
 fn hook_at(column: Int, row: Int) -> Placed {

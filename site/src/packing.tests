@@ -1,5 +1,5 @@
-import ./geometry { Bounds, Point }
-import ./ink { Ink }
+import ./fixtures { Letters, box_of, ink_of }
+import ./geometry { Point }
 import ./plain_geometry { is_clear_inside }
 import ./room { cell_center, turn_angle }
 import ./shapes
@@ -7,11 +7,7 @@ import ./silhouette { Silhouette, Stroke }
 
 // A word with one tall letter and then some short ones.
 fn piece_of(rank: Int, letters: Int, bias: F64) -> Piece {
-  boxes = [
-    Bounds { left: 0.0, top: 0.0, right: 50.0, bottom: 70.0 },
-    Bounds { left: 50.0, top: 25.0, right: 50.0 + 50.0 * F64(letters), bottom: 70.0 },
-  ]
-  ink = Ink.from_boxes(boxes, Point { y: 70.0 }, 100.0)
+  ink = ink_of([Letters { count: 1 }, Letters { count: letters, top: 25.0 }])
   Piece { word: "{rank}", share: 1.0 / F64(rank + 1).pow(0.6), bias, ink }
 }
 
@@ -19,13 +15,10 @@ fn pieces_of(count: Size) -> List<Piece> {
   List.filled_by(count, rank => piece_of(rank, 2 + rank * 7 % 6, F64(rank % 3) / 2.0))
 }
 
-fn ink_of(placed: Placed, pieces: [Piece]) -> Ink {
-  pieces.first_where(piece => piece.word == placed.word)?.ink else panic("a word was made up")
-}
-
 // The corners of each of a word's boxes, where they're drawn.
 fn outlines(placed: Placed, pieces: [Piece]) -> List<List<Point>> {
-  ink_of(placed, pieces).boxes.map(box => {
+  piece = pieces.first_where(it => it.word == placed.word) else panic("a word was made up")
+  piece.ink.boxes.map(box => {
     corners = [
       (box.left, box.top),
       (box.right, box.top),
@@ -105,10 +98,6 @@ test "a word that's too long to fit is left out, and doesn't shrink the rest" {
   pieces[3] = piece_of(3, 500, 0.5)
   placed = expect_rules_kept(shapes.heart, pieces)
   expect placed.all(word => word.word != "3") and placed[0].size > 100.0
-}
-
-fn box_of(width: Int, height: Int) -> Silhouette {
-  Silhouette.from_paths(["M 0 0 L {width} 0 L {width} {height} L 0 {height} Z"])
 }
 
 test "in a small container, an ordinary word that can't fit doesn't make the rest all one size" {

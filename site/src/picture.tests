@@ -1,4 +1,4 @@
-import ./geometry { Bounds }
+import ./fixtures { Letters, box_of, ink_of, ranked_from }
 import ./packing { pack }
 import ./ranking { rank }
 import ./rates { Emphasis }
@@ -6,14 +6,12 @@ import ./room { Room }
 import ./spelling { mentions }
 import ./vocabulary { tally }
 
-fn ink_of(ranked: Ranked) -> Ink {
-  right = 50.0 * F64(ranked.spelling.char_count())
-  Ink.from_boxes([Bounds { left: 0.0, top: 0.0, right, bottom: 70.0 }], Point {}, 100.0)
+fn inks_of(words: [Ranked]) -> List<Ink> {
+  words.map(ranked => ink_of([Letters { count: ranked.spelling.char_count() }]))
 }
 
 fn packed(words: [Ranked], width: Int, height: Int) -> List<Placed> {
-  box = Silhouette.from_paths(["M 0 0 L {width} 0 L {width} {height} L 0 {height} Z"])
-  pack(Room.inside(box), pieces_for(words, words.map(ranked => ink_of(ranked))))
+  pack(Room.inside(box_of(width, height)), pieces_for(words, inks_of(words)))
 }
 
 fn size_of(word: Str, placed: [Placed]) -> F64? {
@@ -25,9 +23,9 @@ fn text_of(count: Size, step: Int) -> Text {
   List.filled_by(count, i => "{"w".repeat(1 + i % 5)}{i * step} ".repeat(1 + 9 / (i + 1))).join("")
 }
 
-type Letters = Int where 21 <= it <= 70
+type Length = Int where 21 <= it <= 70
 type Uses = Int where 0 <= it <= 12
-data LongWord { letters: Letters, first: Uses, second: Uses }
+data LongWord { letters: Length, first: Uses, second: Uses }
 
 test "very long words change no other word's size, and push out none of the 40 heaviest" (
   long_words: List<LongWord>,
@@ -61,8 +59,6 @@ test "very long words change no other word's size, and push out none of the 40 h
   for i in 1..sizes.size { expect sizes[i - 1] >= sizes[i] }
 }
 
-fn ranked_from(text: Str) -> List<Ranked> { rank(tally(mentions(text), []), 50, Set<Text>()) }
-
 const twenty_letters = "uncharacteristically"
 const twenty_one_letters = "incomprehensibilities"
 
@@ -79,7 +75,7 @@ test "a very long word goes in at the size for its weight, if there's room" {
 
 test "if every word is very long, they're sized as any others of their shape would be" {
   words = ranked_from("{twenty_one_letters} {twenty_one_letters} S{"o".repeat(40)}")
-  inks = words.map(ranked => ink_of(ranked))
+  inks = inks_of(words)
   shortened = words.map(ranked => Ranked { ..ranked, spelling: "tea" })
   expect pieces_for(words, inks) == pieces_for(shortened, inks)
   expect packed(words, 400, 300).size == 2

@@ -1,5 +1,5 @@
+import ./fixtures { Letters, ink_of }
 import ./geometry { Bounds, Point, picture_height, picture_width }
-import ./ink { Ink }
 import ./picture { Pose }
 import ./pour { followed_words }
 import ./shapes
@@ -7,7 +7,7 @@ import ./silhouette { Silhouette }
 
 // Words named by their rank, at places that depend on `shift`.
 fn picture_of(silhouette: Silhouette, count: Size, shift: Int) -> Picture {
-  ink = Ink.from_boxes([Bounds { left: 0.0, top: 0.0, right: 2.0, bottom: 0.7 }], Point {}, 1.0)
+  ink = ink_of([Letters { count: 4 }])
   sprites = List.filled_by(count, rank => Sprite {
     word: "{rank}",
     spelling: "{rank}",

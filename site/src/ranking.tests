@@ -1,3 +1,4 @@
+import ./fixtures { ranked_from }
 import ./spelling { mentions }
 import ./vocabulary { tally }
 
@@ -22,7 +23,7 @@ test "repeating either text doesn't change the order" (emphasis: Emphasis, extra
 }
 
 test "the words that weren't placed are left out, in order" {
-  words = rank(tally(mentions(first_text), []), 50, Set<Text>())
+  words = ranked_from(first_text)
   placed = [Placed { word: "home", size: 1.0, turn: 0, column: 0, row: 0, footprint: [] }]
   expect left_out(words, placed).map(ranked => ranked.word) == ["sea", "gull", "the"]
 }
@@ -35,7 +36,7 @@ test "the same shorter words are tried, whatever very long ones are among them" 
     are_long.size,
     i => i.zero_pad(5).pad_end(if are_long[i] { 21 } else { 20 }, fill: 'o'),
   )
-  words = rank(tally(mentions(spellings.join(" ")), []), 50, Set<Text>())
+  words = ranked_from(spellings.join(" "))
   count = 1 + Int(tries) % 8
   tried = words_to_try(words, count).map(ranked => ranked.word)
   shorter = spellings.filter(word => word.size == 20)

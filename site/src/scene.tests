@@ -1,27 +1,22 @@
 import math { pi }
 import ./board { Placed }
+import ./fixtures { Letters, ink_of, ranked_from }
 import ./ink { Ink }
 import ./packing { pack }
 import ./picture { pieces_for }
-import ./ranking { Ranked, rank }
 import ./room { Room }
 import ./shapes
-import ./spelling { mentions }
-import ./vocabulary { tally }
 
-// Some short letters, and then a tall one.
-fn ink_of(letters: Int) -> Ink {
-  width = 50.0 * F64(letters)
-  boxes = [
-    Bounds { left: 0.0, top: 40.0, right: width, bottom: 100.0 },
-    Bounds { left: width, top: 0.0, right: width + 50.0, bottom: 100.0 },
-  ]
-  Ink.from_boxes(boxes, Point {}, 100.0)
+fn ink_ending_tall(letters: Int) -> Ink {
+  ink_of([
+    Letters { count: letters, top: 40.0, bottom: 100.0 },
+    Letters { count: 1, bottom: 100.0 },
+  ])
 }
 
 fn sprite_at(word: Text, position: Point, size: F64, angle: F64) -> Sprite {
   pose = Pose { position, size, angle }
-  Sprite { word, spelling: word, leaning: :shared, ink: Frozen.of(ink_of(7)), pose }
+  Sprite { word, spelling: word, leaning: :shared, ink: Frozen.of(ink_ending_tall(7)), pose }
 }
 
 // "tucked" lies over the short letters of "large", and "sloping" runs down to the right.
@@ -42,8 +37,6 @@ test "a point picks the word that's drawn there" {
   expect three_words().word_at(Point { x: 650.0, y: 50.0 }) is none
 }
 
-fn ranked_from(text: Str) -> List<Ranked> { rank(tally(mentions(text), []), 50, Set<Text>()) }
-
 // "rain" sits on the short letters of "read", and so within its box.
 test "a point on a word's letters picks it, even within the box of a lighter word" {
   placed = [
@@ -51,7 +44,7 @@ test "a point on a word's letters picks it, even within the box of a lighter wor
     Placed { word: "read", size: 40.0, turn: 0, column: 100, row: 100, footprint: [] },
   ]
   words = ranked_from("rain rain read")
-  picture = Picture.of(shapes.heart, words, words, [ink_of(3), ink_of(4)], placed)
+  picture = Picture.of(shapes.heart, words, words, [ink_ending_tall(3), ink_ending_tall(4)], placed)
   expect Scene.still(picture).word_at(Point { x: 170.0, y: 188.0 }) == "rain"
 }
 
@@ -59,7 +52,7 @@ test "in a packed picture, every corner of every word's ink picks that word" {
   set_time_limit(120s)
   silhouette = each(shapes.cat, shapes.teapot, shapes.heart, shapes.whale)
   words = ranked_from(List.filled_by(300, i => "w{i} ".repeat(1 + 40 / (i + 1))).join(""))
-  inks = List.filled_by(words.size, i => ink_of(1 + i * 7 % 6))
+  inks = List.filled_by(words.size, i => ink_ending_tall(1 + i * 7 % 6))
   placed = pack(Room.inside(silhouette), pieces_for(words, inks))
   scene = Scene.still(Picture.of(silhouette, words, words, inks, placed))
   expect scene.sprites.size > 100

@@ -1,14 +1,11 @@
-import ./geometry { Bounds }
+import ./fixtures { Letters, ink_of }
 import ./silhouette { Silhouette }
 
 const wedge = "M 100 100 L 260 120 L 250 190 L 110 140 Z"
 
 fn piece_of(letters: Int) -> Piece {
-  boxes = [
-    Bounds { left: 0.0, top: 0.0, right: 50.0, bottom: 70.0 },
-    Bounds { left: 50.0, top: 25.0, right: 50.0 + 50.0 * F64(letters), bottom: 90.0 },
-  ]
-  Piece { word: "word", share: 1.0, bias: 0.5, ink: Ink.from_boxes(boxes, Point {}, 100.0) }
+  ink = ink_of([Letters { count: 1 }, Letters { count: letters, top: 25.0, bottom: 90.0 }])
+  Piece { word: "word", share: 1.0, bias: 0.5, ink }
 }
 
 fn distance(home: Spot, column: Int, row: Int) -> Int {
