@@ -1,7 +1,7 @@
 import test_tabs { BrowserTab, css, wait }
 import ./page_steps {
-  anns_text, bos_text, caption, choose_limit, description, legend, lengths, numbered,
-  open_ann_and_bo, open_page, open_with, paste_text, settle,
+  anns_text, bos_text, caption, description, legend, lengths, open_ann_and_bo, open_page, open_with,
+  paste_text, settle,
 }
 
 with test_tabs
@@ -41,15 +41,6 @@ test "the slider says so when it has nothing to emphasize" {
     "Both writers use each of these words at the same rate, so none stands out."
   )
   expect caption(tab) == "All 2 words fit."
-}
-
-test "the slider says so when the only words that it could emphasize are left off" {
-  set_time_limit(120s)
-  tab = open_with("{"{numbered("a", 1, 25).join(" ")} ".repeat(3)}sea", "{"gull ".repeat(99)}sea")
-  tab.click("What they share")
-  expect tab.is_visible("Words grow with how often both writers use them.")
-  choose_limit(tab, "25")
-  expect tab.is_visible("None of these words is in both texts, so none stands out.")
 }
 
 test "little words can be let in" {

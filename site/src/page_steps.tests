@@ -25,24 +25,6 @@ pub fn open_with(first_text: Text, second_text: Text) -> BrowserTab {
 
 pub fn open_ann_and_bo() -> BrowserTab { open_with(anns_text, bos_text) }
 
-// The words "a01" to "a15", say.
-pub fn numbered(letter: Str, from: Int, to: Int) -> List<Text> {
-  List.filled_by(to - from + 1, i => "{letter}{(from + i).zero_pad(2)}")
-}
-
-// Each text has 26 words before `extra`, and together they have 35 different ones.
-pub fn open_tea_and_jam(extra: Str = "") -> BrowserTab {
-  open_with(
-    "{"home ".repeat(4)}{"tea ".repeat(6)}cat {numbered("a", 1, 15).join(" ")} {extra}",
-    "{"home ".repeat(4)}{"jam bun ".repeat(3)}cat {numbered("b", 1, 15).join(" ")} {extra}",
-  )
-}
-
-pub fn choose_limit(tab: BrowserTab, label: Str) {
-  tab.type("Words in the picture", label)
-  settle()
-}
-
 fn show_page(tab: BrowserTab) -> BrowserTab {
   tab.resize(1280, 900)
   tab.visit("/")
@@ -80,6 +62,9 @@ pub fn caption(tab: BrowserTab) -> Text {
 pub fn legend(tab: BrowserTab) -> List<Text> { tab.texts(css(".legend li")) }
 pub fn lengths(tab: BrowserTab) -> List<Text> { tab.texts(css(".length")) }
 
+// The word that's on the card.
+pub fn featured(tab: BrowserTab) -> Text { tab.texts(css(".word-card h2"))[0] }
+
 // The words that are listed as not fitting.
 pub fn unplaced_words(tab: BrowserTab) -> List<Text> { tab.texts(css("#left-out li")) }
 
@@ -91,4 +76,14 @@ pub fn rows_shown(tab: BrowserTab, columns: Size = 6) -> List<Text> {
 // Each row's word, in small letters, and its two counts.
 pub fn counts_shown(tab: BrowserTab) -> List<Text> {
   rows_shown(tab, columns: 3).map(row => row.lower_ascii()).sorted()
+}
+
+pub fn saved_png(tab: BrowserTab) -> List<u8> {
+  before = tab.downloads().size
+  tab.click("Save the picture")
+
+  // The browser encodes the file in real time, which the test's clock skips over. So this keeps
+  // asking, and the test's own time limit ends it if no file comes.
+  while tab.downloads().size == before { wait(50ms) }
+  tab.downloads()[before].body
 }

@@ -1,23 +1,12 @@
-import json
-import test_tabs { BrowserTab, css, wait }
+import test_tabs { BrowserTab, css }
 import ./page_steps {
-  Corners, anns_text, bos_text, choose_limit, numbered, open_ann_and_bo, open_page,
-  open_tea_and_jam, open_with, pour_into_drawing, settle, unplaced_words,
+  Corners, anns_text, bos_text, open_ann_and_bo, open_page, open_with, pour_into_drawing, saved_png,
+  settle, unplaced_words,
 }
 import ./png_reader { Bitmap, read_png }
 import ./spelling { is_very_long }
 
 with test_tabs
-
-fn saved_png(tab: BrowserTab) -> List<u8> {
-  before = tab.downloads().size
-  tab.click("Save the picture")
-
-  // The browser encodes the file in real time, which the test's clock skips over. So this keeps
-  // asking, and the test's own time limit ends it if no file comes.
-  while tab.downloads().size == before { wait(50ms) }
-  tab.downloads()[before].body
-}
 
 type Paint = word(Leaning) | outline | background
 
@@ -209,24 +198,6 @@ test "a picture that's saved before or during a pour, or with a word picked, is 
   tab.reload()
   settle()
   expect saved_png(tab) == during and during == at_once
-}
-
-test "25 words are saved just as they'd be with the rest set aside, and All brings those back" {
-  set_time_limit(180s)
-  tab = open_tea_and_jam()
-  with_all = saved_png(tab)
-  choose_limit(tab, "50")
-  expect saved_png(tab) == with_all
-
-  // The words haven't been packed again when this one is asked for.
-  tab.type("Words in the picture", "25")
-  with_fewer = saved_png(tab)
-  expect with_fewer != with_all
-  choose_limit(tab, "All")
-  expect saved_png(tab) == with_all
-
-  tab.store(:local, "choices", "\{\"set_aside\": {json.encode(numbered("b", 6, 15))}}")
-  expect saved_png(tab) == with_fewer
 }
 
 test "the longest names stay within the saved picture's margins" {

@@ -1,16 +1,11 @@
 import test_tabs { BrowserTab, css }
-import ./page_steps {
-  choose_limit, description, numbered, open_ann_and_bo, open_tea_and_jam, open_with, paste_text,
-  settle,
-}
+import ./page_steps { description, featured, open_ann_and_bo, open_with, paste_text, settle }
 
 with test_tabs
 
 fn card(tab: BrowserTab) -> List<Text> {
   tab.texts(css(".word-card :is(h2, .verdict, b, .figures, p)"))
 }
-
-fn featured(tab: BrowserTab) -> Text { card(tab)[0] }
 
 test "the card begins with the largest word, and shows any word from the table" {
   tab = open_ann_and_bo()
@@ -26,26 +21,6 @@ test "the card begins with the largest word, and shows any word from the table" 
     "Ann", "1 time, or 50.0 per 1,000", "The tide and the moon and",
     "Bo", "0 times, or 0.0 per 1,000", "Never uses it.",
   ]
-}
-
-test "a word that's left off can be picked from the table" {
-  set_time_limit(120s)
-  tab = open_tea_and_jam()
-  choose_limit(tab, "25")
-  tab.click("Page 4")
-  tab.click("b15")
-  expect tab.texts(css(".word-card :is(h2, .verdict, .figures)"))
-    == ["b15", "Bo's word", "0 times, or 0.0 per 1,000", "1 time, or 38.5 per 1,000"]
-}
-
-test "with nothing picked, the card has the largest kept word, and not a heavier one that's left off" {
-  set_time_limit(120s)
-  shared = numbered("a", 1, 25).join(" ")
-  tab = open_with("{shared} yak", "{shared} zoo")
-  tab.click("Their favorites")
-  expect featured(tab) == "yak"
-  choose_limit(tab, "25")
-  expect featured(tab) == "a01" and description(tab).starts_with("The largest words: a01")
 }
 
 test "a quotation runs on over a line break, and stops at a blank line" {

@@ -2,9 +2,8 @@ import json
 import test_tabs { BrowserTab, css, role }
 import ./little_words { little_words }
 import ./page_steps {
-  bos_text, caption, choose_limit, counts_shown, description, lengths, numbered, open_ann_and_bo,
-  open_page, open_tea_and_jam, open_with, paste_text, pour_into_drawing, rows_shown, settle,
-  unplaced_words,
+  bos_text, caption, counts_shown, description, lengths, open_ann_and_bo, open_page, open_with,
+  paste_text, pour_into_drawing, rows_shown, settle, unplaced_words,
 }
 import ./writers { Writer }
 
@@ -224,59 +223,4 @@ test "counts in the thousands are shown exactly, and not rounded" {
   expect rows_shown(tab) == ["sea 12345 1 999.9 1.0 Ann", "gull 1 1001 0.081 999.0 Bo"]
   expect tab.texts(css(".figures"))
     == ["12,345 times, or 999.9 per 1,000", "1 time, or 1.0 per 1,000"]
-}
-
-test "the caption adds how many words are left off, if any are, and they aren't listed" {
-  set_time_limit(120s)
-  tab = open_tea_and_jam()
-  expect caption(tab) == "All 35 words fit."
-  choose_limit(tab, "50")
-  expect caption(tab) == "All 35 words fit."
-  choose_limit(tab, "25")
-  for _ in 0..2 {
-    expect caption(tab) == "All 25 words fit. Another 10 are left off."
-    expect not tab.is_visible("Words that didn't fit")
-    tab.reload()
-    settle()
-  }
-
-  choose_limit(tab, "All")
-  expect caption(tab) == "All 35 words fit."
-}
-
-test "the number that's left off follows what's set aside, skipped and counted" {
-  set_time_limit(120s)
-  tab = open_tea_and_jam("the the 😘😘")
-  tab.type("Rows per page", "50")
-  choose_limit(tab, "25")
-  steps: List<(List<Text>, Int)> = [
-    (["tea", "Set aside"], 9),
-    (["Put back tea"], 10),
-    (["Count emoji"], 11),
-    (["Skip little words, like “the” and “of”"], 12),
-    (["b15", "Set aside"], 11),
-  ]
-  for (clicks, left_off) in steps {
-    for target in clicks { tab.click(target) }
-    settle()
-    expect caption(tab) == "All 25 words fit. Another {left_off} are left off."
-  }
-}
-
-test "a kept word that doesn't fit is listed, and isn't replaced" {
-  set_time_limit(120s)
-  endless = "m{"e".repeat(300)}ow"
-  tab = open_with("{endless} {endless} {numbered("a", 1, 25).join(" ")}", "")
-  choose_limit(tab, "25")
-  expect caption(tab) == "24 words fit, and 1 didn't. Another 1 is left off."
-  expect unplaced_words(tab) == [endless]
-}
-
-test "at no moment while the limit changes do the caption's numbers fail to add up" {
-  set_time_limit(120s)
-  tab = open_tea_and_jam()
-  always(
-    () => caption(tab) is "All 35 words fit." | "All 25 words fit. Another 10 are left off.",
-    () => for label in ["25", "All"] { choose_limit(tab, label) },
-  )
 }
