@@ -298,14 +298,14 @@ and looks through the browser's real storage.
 
 | Job | Files |
 |-|-|
-| From a chat to two texts | `stamp`, `chat`, `senders`, `offer` |
+| From a chat or a file to two texts | `stamp`, `chat`, `senders`, `offer`, `writers` |
 | From texts to weighted words | `spelling`, `emoji`, `vocabulary`, `rates`, `ranking`, `keeping`, `little_words`, `excerpt` |
 | From a drawing to a grid | `geometry`, `silhouette`, `shapes`, `sketch`, `loops`, `room` |
 | Packing, in a worker | `ink`, `sizing`, `spots`, `packing`, `board`, `picture` |
 | The proof that no word is lost | `accounting` |
 | Motion | `scene`, `pour`, `player` |
 | The canvas | `lettering`, `paint`, `surface`, `print` |
-| State | `writers`, `keepsake`, `arranger` |
+| State | `texts`, `keepsake`, `arranger` |
 | Views | `app`, `stage`, `shelf`, `controls`, `sketchpad`, `word_card`, `texts_panel`, `chat_dialog`, `word_lists` |
 
 The page uses Stet's look, data table, uploads, dialog, toasts, icons and undo. It leaves out these

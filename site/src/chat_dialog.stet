@@ -5,8 +5,8 @@ import widgets/dialog
 import ./chat { Message, read_chat }
 import ./offer { Pairing, offer }
 import ./senders { Sender, senders_in, text_by }
+import ./texts
 import ./vocabulary { Side }
-import ./writers
 
 // The chat is only held by these views, so it's gone when the dialog closes.
 pub view ChatDialog(on.close) {
@@ -95,14 +95,14 @@ view WriterChoice(chat: List<Message>, on.close) {
 
   // Until the person changes it, the offer follows the names, which another tab may change.
   var changed: Pairing? = none
-  live chosen = @changed else offer(@senders, writers.kept_name(:first), writers.kept_name(:second))
+  live chosen = @changed else offer(@senders, texts.kept_name(:first), texts.kept_name(:second))
   live is_one_sender = @chosen.first == @chosen.second
 
   fn bring_in() {
     if @is_one_sender { return }
     for (side, at) in [(Side.first, @chosen.first), (Side.second, @chosen.second)] {
       name = @senders[at].name
-      writers.add_sender(side, name, text_by(name, chat))
+      texts.add_sender(side, name, text_by(name, chat))
     }
 
     on.close()
@@ -145,8 +145,8 @@ view WriterChoice(chat: List<Message>, on.close) {
 view SenderSelect(side: Side, senders: List<Sender>, chosen: Int, on.choose: Int) {
   <label>
     <span>
-      {writers.role_of(side)}
-      if writers.kept_name(side) is some(name) { ": " <b>{name.trim()}</b> }
+      {texts.role_of(side)}
+      if texts.kept_name(side) is some(name) { ": " <b>{name.trim()}</b> }
     </span>
     <select autofocus={side == :first} value={chosen} on.change={on.choose(value)}>
       for at, sender in senders { <option value="{at}">{sender.name}</option> }

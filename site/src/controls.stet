@@ -2,7 +2,7 @@
 import ./arranger
 import ./keepsake
 import ./rates { Emphasis, Leaning }
-import ./writers
+import ./texts
 
 table describe(emphasis: Emphasis) -> Str {
   0       => "Words grow with how often both writers use them."
@@ -42,9 +42,9 @@ pub view EmphasisSlider() {
 
 pub fn owner_of(leaning: Leaning) -> Text {
   match leaning {
-    :first => writers.name_of(:first)
+    :first => texts.name_of(:first)
     :shared => "Both"
-    :second => writers.name_of(:second)
+    :second => texts.name_of(:second)
   }
 }
 
@@ -70,7 +70,7 @@ pub view Caption() {
         "The one word fits."
       } else if not keepsake.words.is_empty() {
         "Finding room for the words…"
-      } else if writers.vocabulary.terms.is_empty() {
+      } else if keepsake.vocabulary.terms.is_empty() {
         "Paste some writing to fill it."
       } else {
         "Every word is being skipped."

@@ -1,6 +1,7 @@
-// What the person has chosen, and the words that follow from it.
+// What the person has chosen, and the words that follow from that and the two texts.
 import json { Json }
 import storage
+import ./excerpt { Excerpt, first_excerpt }
 import ./keeping { WordLimit, keep, most_used }
 import ./little_words { little_words_for }
 import ./ranking { rank }
@@ -8,8 +9,9 @@ import ./rates { Emphasis }
 import ./shapes
 import ./silhouette { Silhouette }
 import ./sketch { Sketch }
-import ./vocabulary { Side }
-import ./writers
+import ./spelling { mentions }
+import ./texts
+import ./vocabulary { Side, tally }
 
 pub table Container | label: Str {
   cat               | "Cat"
@@ -50,15 +52,26 @@ pub live container = if @containers.has(@choices.value.container) {
 
 pub live silhouette = silhouette_of(@container)
 
+live first_mentions = mentions(texts.first_text, counts_emoji: @counts_emoji)
+live second_mentions = mentions(texts.second_text, counts_emoji: @counts_emoji)
+pub live vocabulary = tally(@first_mentions, @second_mentions)
+
 pub live words_set_aside = @choices.value.set_aside
-live little_words = little_words_for(Side.all.map(side => writers.writer(side).name))
+live little_words = little_words_for(Side.all.map(side => texts.writer(side).name))
 live skipped = Set.of(@words_set_aside + if @skips_little_words { @little_words } else { [] })
-pub live words = rank(writers.vocabulary, @emphasis, @skipped)
+pub live words = rank(@vocabulary, @emphasis, @skipped)
 
 // The table has all those words, and the picture only these.
-live most_used_words = most_used(writers.vocabulary, @skipped, @word_limit.count)
+live most_used_words = most_used(@vocabulary, @skipped, @word_limit.count)
 pub live kept_words = keep(@words, @most_used_words)
 pub live left_off_count = @words.size - @kept_words.size
+
+pub fn excerpt(side: Side, word: Str) -> Excerpt? {
+  match side {
+    :first => first_excerpt(texts.first_text, @first_mentions, word)
+    :second => first_excerpt(texts.second_text, @second_mentions, word)
+  }
+}
 
 pub fn silhouette_of(chosen: Container) -> Silhouette {
   match chosen {

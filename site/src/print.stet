@@ -10,7 +10,7 @@ import ./paint { color_of, night, paint_scene, paper }
 import ./rates { Leaning }
 import ./scene { Scene }
 import ./sketchpad
-import ./writers
+import ./texts
 
 // The first four are in the picture's units.
 const margin = 60.0
@@ -59,7 +59,7 @@ fn paint_title(pen: CanvasRenderingContext2D) {
   pen.font = "italic 44px {typeface}"
   pen.text_align = :center
   pen.fill_style = night
-  pen.fill_text("{writers.name_of(:first)} & {writers.name_of(:second)}", 0, 62, picture_width)
+  pen.fill_text("{texts.name_of(:first)} & {texts.name_of(:second)}", 0, 62, picture_width)
 }
 
 fn paint_legend(pen: CanvasRenderingContext2D) {

@@ -4,8 +4,9 @@ import uploads
 import ./chat_dialog { ChatDialog }
 import ./keeping { WordLimit }
 import ./keepsake
+import ./texts
 import ./vocabulary { Side }
-import ./writers
+import ./writers { longest_name }
 
 pub view TextsPanel() {
   var is_adding_chat = false
@@ -13,14 +14,14 @@ pub view TextsPanel() {
   <section class="texts" aria-labelledby="texts-title">
     <header>
       <h2 id="texts-title">
-        if writers.are_sample { "Sample letters" } else { "The two texts" }
+        if texts.are_sample { "Sample letters" } else { "The two texts" }
       </h2>
       <button class="small" on.click={@is_adding_chat = true}>"Add a chat"</button>
-      if writers.are_blank {
-        <button class="small" on.click={writers.load_sample()}>"Load the sample"</button>
+      if texts.are_blank {
+        <button class="small" on.click={texts.load_sample()}>"Load the sample"</button>
       } else {
-        <button class="small" on.click={writers.clear()}>
-          if writers.are_sample { "Use your own" } else { "Clear both" }
+        <button class="small" on.click={texts.clear()}>
+          if texts.are_sample { "Use your own" } else { "Clear both" }
         </button>
       }
     </header>
@@ -57,7 +58,7 @@ view SetAside() {
     <small>"Set aside:"</small>
     for word in keepsake.words_set_aside {
       // The word may since have been edited out of the texts.
-      spelling = writers.vocabulary.terms.get(word)?.spelling else word
+      spelling = keepsake.vocabulary.terms.get(word)?.spelling else word
       <button class="small" aria-label="Put back {spelling}" on.click={keepsake.put_back(word)}>
         <s>{spelling}</s>
         <Icon name={icons.undo_2}/>
@@ -67,28 +68,28 @@ view SetAside() {
 }
 
 view WriterFields(side: Side) {
-  live role = writers.role_of(side)
+  live role = texts.role_of(side)
 
   <uploads.DropZone
     class="writer {side.name}"
-    on.files={for file in value { writers.add_file(side, file) }}
+    on.files={for file in value { texts.add_file(side, file) }}
   >
     <div class="byline">
       <span class="swatch"></span>
       <input
         aria-label="{@role}'s name"
         placeholder={@role}
-        maxlength={writers.longest_name}
-        value={writers.writer(side).name}
-        on.input={writers.set_name(side, value)}
+        maxlength={longest_name}
+        value={texts.writer(side).name}
+        on.input={texts.set_name(side, value)}
       />
-      <small class="length">{writers.vocabulary.totals.of(side).with_noun("word", "words")}</small>
+      <small class="length">{keepsake.vocabulary.totals.of(side).with_noun("word", "words")}</small>
       <uploads.FileButton
         class="ghost icon small"
         aria-label="{@role}'s files"
         title="Add text files"
         accept=".txt,.md,text/plain"
-        on.files={for file in value { writers.add_file(side, file) }}
+        on.files={for file in value { texts.add_file(side, file) }}
       >
         <Icon name={icons.file_plus}/>
       </uploads.FileButton>
@@ -98,8 +99,8 @@ view WriterFields(side: Side) {
       aria-label="{@role}'s text"
       placeholder="Paste letters, messages, vows or a diary"
       spellcheck="false"
-      value={writers.writer(side).text}
-      on.input={writers.set_text(side, value)}
+      value={texts.writer(side).text}
+      on.input={texts.set_text(side, value)}
     ></textarea>
   </uploads.DropZone>
 }

@@ -2,8 +2,8 @@
 import ./keepsake
 import ./ranking { Ranked }
 import ./rates { Leaning, per_thousand, show_rate }
+import ./texts
 import ./vocabulary { Side }
-import ./writers
 
 var chosen: Text? = none
 var pointed_at: Text? = none
@@ -53,26 +53,26 @@ pub view WordCard() {
 
 fn verdict(leaning: Leaning) -> Text {
   match leaning {
-    :first => "{writers.name_of(:first)}'s word"
+    :first => "{texts.name_of(:first)}'s word"
     :shared => "Shared"
-    :second => "{writers.name_of(:second)}'s word"
+    :second => "{texts.name_of(:second)}'s word"
   }
 }
 
 view Usage(ranked: Ranked, side: Side) {
   live count = ranked.counts.of(side)
-  live rate = per_thousand(@count, writers.vocabulary.totals.of(side))
+  live rate = per_thousand(@count, keepsake.vocabulary.totals.of(side))
   live own_rate = if side == :first { ranked.rates.first } else { ranked.rates.second }
   live percent = 100.0 * F64(@own_rate) / F64(max(ranked.rates.first, ranked.rates.second))
 
   <div class="usage {side.name}">
-    <b>{writers.name_of(side)}</b>
+    <b>{texts.name_of(side)}</b>
     <span class="figures">
       "{@count.with_noun("time", "times")}, or {show_rate(@rate)} per 1,000"
     </span>
     <div class="bar"><div style.width="{@percent}%"></div></div>
     <p>
-      if writers.excerpt(side, ranked.word) is some(excerpt) {
+      if keepsake.excerpt(side, ranked.word) is some(excerpt) {
         <q>{excerpt.before} <mark>{excerpt.spelling}</mark> {excerpt.after}</q>
       } else {
         "Never uses it."

@@ -6,9 +6,9 @@ import ./controls { owner_of }
 import ./keepsake
 import ./ranking { Ranked }
 import ./rates { Leaning, per_thousand, show_rate }
+import ./texts
 import ./vocabulary { Side }
 import ./word_card
-import ./writers
 
 const chips_at_first = 80
 
@@ -62,7 +62,7 @@ fn row_for(ranked: Ranked) -> Row {
 }
 
 fn rate_of(ranked: Ranked, side: Side) -> F64 {
-  per_thousand(ranked.counts.of(side), writers.vocabulary.totals.of(side))
+  per_thousand(ranked.counts.of(side), keepsake.vocabulary.totals.of(side))
 }
 
 fn columns_for(first: Str, second: Str) -> List<data_table.Column> {
@@ -80,7 +80,7 @@ fn columns_for(first: Str, second: Str) -> List<data_table.Column> {
 pub view WordTable() {
   var query = data_table.Query { page_size: 10 }
   live rows = keepsake.words.map(ranked => row_for(ranked))
-  live columns = columns_for(writers.name_of(:first), writers.name_of(:second))
+  live columns = columns_for(texts.name_of(:first), texts.name_of(:second))
   live table = data_table.table(@rows, row => row.word, @columns, @query, on.query: @query = value)
 
   <section aria-labelledby="table-title">

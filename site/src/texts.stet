@@ -1,0 +1,80 @@
+// The two writers and their texts, which are kept in this browser. writers.stet has the rules.
+import storage
+import widgets/toasts
+import ./vocabulary { Side }
+import ./writers { Writer, joined, restored, sample, with_sender }
+
+live first = storage.slot("first-writer", sample(:first))
+live second = storage.slot("second-writer", sample(:second))
+
+// Each text is a live value of its own, so that it's only split again when it changes.
+pub live first_text = @first.value.text
+pub live second_text = @second.value.text
+
+pub live are_blank = Side.all.all(side => writer(side).is_blank())
+pub live are_sample = Side.all.all(side => writer(side) == sample(side))
+
+pub fn writer(side: Side) -> Writer {
+  match side {
+    :first => @first.value
+    :second => @second.value
+  }
+}
+
+fn set_writer(side: Side, changed: Writer) {
+  match side {
+    :first => @first.set(changed)
+    :second => @second.set(changed)
+  }
+}
+
+pub table role_of(side: Side) -> Str {
+  :first  => "First writer"
+  :second => "Second writer"
+}
+
+pub fn name_of(side: Side) -> Text {
+  name = writer(side).name
+  if name.is_blank() { role_of(side) } else { name.trim() }
+}
+
+pub fn kept_name(side: Side) -> Text? { writer(side).kept_name(sample(side)) }
+
+pub fn set_name(side: Side, name: Text) { set_writer(side, Writer { ..writer(side), name }) }
+pub fn set_text(side: Side, text: Text) { set_writer(side, Writer { ..writer(side), text }) }
+
+pub fn load_sample() {
+  for side in Side.all { set_writer(side, sample(side)) }
+}
+
+pub action clear() {
+  overlap if running
+
+  cleared = Side.all.map(side => (side, writer(side)))
+  for side in Side.all { set_writer(side, Writer {}) }
+  Window.focus("text-first")
+  if await toasts.show_with_button("Both texts were cleared.", "Undo") {
+    for (side, before) in cleared {
+      set_writer(side, restored(before, writer(side), sample(side)))
+    }
+  }
+}
+
+// A file goes after what's there already, unless that's the sample.
+pub action add_file(side: Side, file: File) {
+  queue if running
+
+  added = await Files.read_text(file) else {
+    name = Files.name(file)
+    toasts.show("{name} couldn't be read as UTF-8 text. Try pasting its words.", kind: :error)
+    return
+  }
+
+  if writer(side) == sample(side) { set_writer(side, Writer {}) }
+  before = writer(side).text
+  set_text(side, if before == sample(side).text { added } else { joined(before, added) })
+}
+
+pub fn add_sender(side: Side, name: Text, text: Text) {
+  set_writer(side, with_sender(writer(side), sample(side), name, text))
+}
