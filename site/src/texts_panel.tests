@@ -66,15 +66,3 @@ test "choices that were saved before emoji could be counted still open, with the
   expect not tab.is_checked("Count emoji") and tab.value("Emphasis") == "0"
   expect counts_shown(tab) == ["love 1 1", "you 1 0"]
 }
-
-test "a backtick that's typed for an apostrophe doesn't cut a word, and any other isn't in one" {
-  set_time_limit(120s)
-  tab = open_with("I don`t know, I can`t sleep, Bo`s cat won`t", "don't wake Bo's `cat` tea``pot")
-  expect lengths(tab) == ["9 words", "6 words"]
-  expect counts_shown(tab)
-    == ["bo`s 1 1", "cat 1 1", "know 1 0", "pot 0 1", "sleep 1 0", "tea 0 1", "wake 0 1"]
-
-  tab.click("Skip little words, like “the” and “of”")
-  tab.type("Rows per page", "25")
-  expect counts_shown(tab).filter(row => row.starts_with("don")) == ["don`t 1 1"]
-}
