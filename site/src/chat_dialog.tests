@@ -1,22 +1,13 @@
 import test_tabs { BrowserTab, css, role }
 import ./chat_samples { bracketed_chat, dashed_chat, group_chat }
 import ./page_steps {
-  counts_shown, legend, lengths, open_ann_and_bo, open_page, open_with, paste_text, settle,
+  chat_of, counts_shown, fields, legend, lengths, open_ann_and_bo, open_page, open_with, paste_chat,
+  paste_text, rows_shown, settle,
 }
 
 with test_tabs
 
 const nells_letters: Str = embed "letters/nell.txt"
-
-fn paste_chat(tab: BrowserTab, export: Str) {
-  tab.click("Add a chat")
-  tab.paste("The exported chat", export)
-  tab.click("Continue")
-}
-
-fn chat_of(messages: List<Text>) -> Text {
-  messages.map(message => "31/12/2026, 21:05 - {message}").join("\n")
-}
 
 fn choose_file(tab: BrowserTab, name: Str, bytes: [u8]) {
   tab.add_file(name, "text/plain", bytes)
@@ -36,14 +27,6 @@ fn expect_labels(tab: BrowserTab, labels: List<Text>) {
 }
 
 fn choose(tab: BrowserTab, label: Str, name: Str) { tab.type(role(:field, label), name) }
-
-// Each writer's name and text.
-fn fields(tab: BrowserTab) -> List<Text> {
-  ["First", "Second"].flat_map(side => [
-    tab.value("{side} writer's name"),
-    tab.value("{side} writer's text"),
-  ])
-}
 
 fn quotes(tab: BrowserTab, word: Str) -> List<Text> {
   tab.click(word)
@@ -186,6 +169,30 @@ test "a chat goes after what's there and keeps a name, and cancelling changes no
     "Bo",
     "Shopping list: bread\nand 2 lemons\n\nhome",
   ]
+}
+
+test "a chat's names free will and may, and a link is cut off just after an emoji" {
+  set_time_limit(120s)
+  tab = open_page()
+  paste_chat(tab, chat_of(["Will: May`s tea😘www.x.y", "May: I will, I may"]))
+  tab.click("Bring it in")
+  expect lengths(tab) == ["2 words", "4 words"]
+  expect rows_shown(tab, columns: 3) == ["May`s 1 0", "tea 1 0", "may 0 1", "will 0 1"]
+  tab.click("Count emoji")
+  expect lengths(tab) == ["3 words", "4 words"] and rows_shown(tab, columns: 3)[2] == "😘 1 0"
+}
+
+test "an unknown stamp joins the message above, and a known one with no sender ends it" {
+  set_time_limit(120s)
+  tab = open_page()
+  paste_chat(tab, chat_of([
+    "Ann: tea\n[31/01, 20:00] Cy: zebra",
+    "Bo: plan\n12.05.2027 14:00 - Ceremony\nthen dinner",
+  ]))
+  expect senders_listed(tab) == ["Ann, 1 message", "Bo, 1 message"]
+  tab.click("Bring it in")
+  expect fields(tab) == ["Ann", "tea\n[31/01, 20:00] Cy: zebra", "Bo", "plan"]
+  expect lengths(tab) == ["6 words", "1 word"]
 }
 
 test "a chat without two senders, or a file that isn't text, is refused with its reason" {

@@ -11,6 +11,9 @@ pub const anns_text = """
   """
 pub const bos_text = "Bread, bread, bread. Home. Oven."
 
+// No container has room for it.
+pub const endless: Text = "m{"e".repeat(300)}ow"
+
 pub fn settle() { wait(6s) }
 
 pub fn open_page() -> BrowserTab { show_page(open_blank_tab()) }
@@ -38,6 +41,16 @@ pub fn paste_text(tab: BrowserTab, target: Str, text: Str) {
   tab.paste(target, text)
 }
 
+pub fn paste_chat(tab: BrowserTab, export: Str) {
+  tab.click("Add a chat")
+  tab.paste("The exported chat", export)
+  tab.click("Continue")
+}
+
+pub fn chat_of(messages: List<Text>) -> Text {
+  messages.map(message => "31/12/2026, 21:05 - {message}").join("\n")
+}
+
 // The points that a stroke goes through, in the picture's units.
 pub type Corners = List<(Int, Int)>
 
@@ -49,6 +62,14 @@ pub fn store_drawing(tab: BrowserTab, strokes: List<Corners>) {
 pub fn pour_into_drawing(tab: BrowserTab, strokes: List<Corners>) {
   store_drawing(tab, strokes)
   tab.click("Yours")
+}
+
+// Each writer's name and text.
+pub fn fields(tab: BrowserTab) -> List<Text> {
+  ["First", "Second"].flat_map(side => [
+    tab.value("{side} writer's name"),
+    tab.value("{side} writer's text"),
+  ])
 }
 
 // What the picture tells a screen reader.

@@ -1,9 +1,12 @@
-import test_tabs { css }
+import test_tabs { BrowserTab, css }
 import ./page_steps {
-  anns_text, bos_text, description, legend, lengths, open_ann_and_bo, open_page, open_with, settle,
+  anns_text, bos_text, caption, chat_of, counts_shown, description, fields, legend, lengths,
+  open_ann_and_bo, open_page, open_with, paste_chat, settle,
 }
 
 with test_tabs
+
+const tomas_letters: Str = embed "letters/tomas.txt"
 
 test "clearing empties the picture, and the sample can be brought back" {
   set_time_limit(120s)
@@ -81,4 +84,52 @@ test "a text file in an older encoding is refused with the true reason, and chan
   }
 
   expect tab.value("Second writer's text") == bos_text
+}
+
+fn add_tea_as_file(tab: BrowserTab) {
+  tab.add_file("tea.txt", "text/plain", "tea".bytes)
+  tab.drop_files(css(".writer.first"), ["tea.txt"])
+}
+
+test "a file replaces one writer's sample, with its name unless that was changed" {
+  set_time_limit(120s)
+  (typed, name, label) = each(("Nell", "", "First writer"), ("Annie", "Annie", "Annie"))
+  tab = open_page()
+  tab.type("First writer's name", typed)
+  add_tea_as_file(tab)
+  expect fields(tab)[..2] == [name, "tea"] and legend(tab) == [label, "Both", "Tomás"]
+  expect lengths(tab) == ["1 word", "361 words"] and tab.is_visible("The two texts")
+}
+
+test "a file or a chat goes after the other writer's sample letters" {
+  set_time_limit(120s)
+  tab = open_with(tomas_letters, "")
+  if each(true, false) {
+    add_tea_as_file(tab)
+  } else {
+    paste_chat(tab, chat_of(["Ann: tea", "Bo: jam"]))
+    tab.click("Bring it in")
+  }
+
+  expect lengths(tab)[0] == "362 words"
+}
+
+test "undoing a clear doesn't join the other writer's sample letters to what was typed" {
+  set_time_limit(120s)
+  tab = open_with(tomas_letters, "")
+  tab.click("Clear both")
+  tab.type("First writer's text", "tea")
+  tab.click("Undo")
+  expect lengths(tab)[0] == "1 word"
+}
+
+test "clearing leaves a word set aside, even after a reload" {
+  set_time_limit(120s)
+  tab = open_with("tea tea jam", "bun")
+  for target in ["bun", "Set aside", "Clear both"] { tab.click(target) }
+  tab.reload()
+  tab.type("First writer's text", "bun cake")
+  settle()
+  expect lengths(tab) == ["2 words", "0 words"] and tab.texts(css(".set-aside s")) == ["bun"]
+  expect counts_shown(tab) == ["cake 1 0"] and caption(tab) == "The one word fits."
 }

@@ -2,8 +2,8 @@
 import json
 import test_tabs { BrowserTab, css }
 import ./page_steps {
-  caption, description, featured, lengths, open_page, open_with, pour_into_drawing, rows_shown,
-  saved_png, settle, unplaced_words,
+  caption, description, endless, featured, lengths, open_page, open_with, pour_into_drawing,
+  rows_shown, saved_png, settle, unplaced_words,
 }
 
 with test_tabs
@@ -145,11 +145,23 @@ test "the number that's left off follows what's set aside, skipped and counted" 
 
 test "a kept word that doesn't fit is listed, and isn't replaced" {
   set_time_limit(120s)
-  endless = "m{"e".repeat(300)}ow"
   tab = open_with("{endless} {endless} {numbered("a", 1, 25).join(" ")}", "")
   choose_limit(tab, "25")
   expect caption(tab) == "24 words fit, and 1 didn't. Another 1 is left off."
   expect unplaced_words(tab) == [endless]
+}
+
+test "a very long word takes a place, and gives it up when it's set aside" {
+  set_time_limit(120s)
+  tab = open_with("{endless} {endless} {numbered("a", 1, 26).join(" ")}", "")
+  choose_limit(tab, "25")
+  expect caption(tab) == "24 words fit, and 1 didn't. Another 2 are left off."
+  expect featured(tab) == endless
+  tab.click("Set aside")
+  settle()
+  expect caption(tab) == "All 25 words fit. Another 1 is left off."
+  pour_into_sliver(tab)
+  expect words_kept(tab) == numbered("a", 1, 25)
 }
 
 test "at no moment while the limit changes do the caption's numbers fail to add up" {

@@ -1,7 +1,7 @@
 import test_tabs { css, role }
 import ./page_steps {
-  bos_text, caption, lengths, open_ann_and_bo, open_page, open_with, paste_text, rows_shown, settle,
-  unplaced_words,
+  bos_text, caption, endless, lengths, open_ann_and_bo, open_page, open_with, paste_text,
+  rows_shown, settle, unplaced_words,
 }
 
 with test_tabs
@@ -37,7 +37,6 @@ test "the table keeps to one writer's words, whatever they're then called" {
 test "a word that's too long for the container is listed" {
   set_time_limit(120s)
   tab = open_ann_and_bo()
-  endless = "m{"e".repeat(300)}ow"
   paste_text(tab, "Second writer's text", "{bos_text} {endless}")
   settle()
   expect caption(tab) == "7 words fit, and 1 didn't."
