@@ -1,10 +1,7 @@
 #!/usr/bin/env node
 // Checks the pixels of each emoji that the built site paints, on the screen and in a saved picture.
 import assert from "node:assert/strict"
-import { readFile } from "node:fs/promises"
-import { withSite } from "./chromium.mjs"
-
-const spy = await readFile(new URL("spy.js", import.meta.url), "utf8")
+import { withPages } from "./page.mjs"
 
 const family = "👨\u200d👩\u200d👧"
 
@@ -21,45 +18,30 @@ const crowd = [...awkward, ...others.flatMap((it, i) => [it, `gij${i}`])]
 const textOf = (side) =>
   crowd.map((it, i) => `${it} `.repeat(Math.ceil((1 + (i + side) % 3) * 60 / (i + 2)))).join("")
 
-await withSite(process.env.SITE, async (open) => {
-  function openWith(first, second) {
-    const saved = {
-      "first-writer": { name: "Ann", text: first },
-      "second-writer": { name: "Bo", text: second },
-      choices: { counts_emoji: true },
-    }
-    return open(`${spy}; spy.reduceMotion()
-      for (const [key, value] of Object.entries(${JSON.stringify(saved)})) {
-        localStorage.setItem(key, JSON.stringify(value))
-      }`)
-  }
+await withPages(async (open) => {
+  const openWith = (...texts) => open({ texts, stored: { choices: { counts_emoji: true } } })
 
   // Returns the words that were painted.
-  async function check(title, run, step, words) {
-    const { painted, listed, caption, faults } = await run(step)
-    console.log(`${title}: ${caption}`)
-    assert.deepEqual(faults, [])
-    const shown = painted.map((it) => it.text)
-    assert.deepEqual([...shown, ...listed].sort(), words.toSorted())
-    assert.deepEqual(await run("spy.saved()"), { painted: shown, faults: [] })
-    return shown
+  function check(title, page, screen, words) {
+    console.log(`${title}: ${screen.caption}`)
+    return page.checkPicture(screen, words)
   }
 
-  let run = await openWith("love❤\ufe0f❤ you 😘😘😘 👍🏽 ©", `${family} 🇵🇹 👍 ❤\ufe0f love #1`)
+  let page = await openWith("love❤\ufe0f❤ you 😘😘😘 👍🏽 ©", `${family} 🇵🇹 👍 ❤\ufe0f love #1`)
   const few = ["❤\ufe0f", "😘", "love", "1", "🇵🇹", "👍", family, "👍🏽"]
-  assert.equal((await check("A few", run, "spy.settled()", few)).length, few.length)
+  assert.equal((await check("A few", page, await page.settled(), few)).length, few.length)
 
-  run = await openWith(textOf(0), textOf(1))
+  page = await openWith(textOf(0), textOf(1))
   for (const container of ["Cat", "Teapot", "Heart", "Whale"]) {
-    const pour = `spy.after(() => spy.click("${container}"))`
-    const shown = await check(container, run, container === "Cat" ? "spy.settled()" : pour, crowd)
+    const pour = container === "Cat" ? page.settled() : page.after(`spy.click("${container}")`)
+    const shown = await check(container, page, await pour, crowd)
     assert.ok(shown.length > 100 && awkward.every((it) => shown.includes(it)))
   }
 
   // Ink is measured at one size, so any error in it is greatest for a giant among tiny words.
   const tiny = Array.from({ length: 700 }, (_, i) => `${i}`)
   for (const giant of ["⬜", "❤\ufe0f", "🇵🇹"]) {
-    run = await openWith(giant.repeat(200), tiny.join(" "))
-    assert.ok((await check(giant, run, "spy.settled()", [giant, ...tiny])).includes(giant))
+    page = await openWith(giant.repeat(200), tiny.join(" "))
+    assert.ok((await check(giant, page, await page.settled(), [giant, ...tiny])).includes(giant))
   }
 })

@@ -2,10 +2,7 @@
 // Notes which words the built site paints, on the screen and in a saved picture, when it's to keep
 // only so many.
 import assert from "node:assert/strict"
-import { readFile } from "node:fs/promises"
-import { withSite } from "./chromium.mjs"
-
-const spy = await readFile(new URL("spy.js", import.meta.url), "utf8")
+import { drawingOf, textsOf, withPages } from "./page.mjs"
 
 const numbered = (letter, count) =>
   Array.from({ length: count }, (_, i) => letter + `${i + 1}`.padStart(2, "0"))
@@ -17,7 +14,7 @@ const teaAndJam = [
 const common = ["home", "tea", "bun", "jam", "cat", ...numbered("a", 15)]
 const [the25, the35] = [5, 15].map((count) => [...common, ...numbered("b", count)])
 
-const smallBox = [[400, 300], [480, 300], [480, 350], [400, 350]].map(([x, y]) => ({ x, y }))
+const smallBox = drawingOf([[400, 300], [480, 300], [480, 350], [400, 350]])
 
 // The first text is about six times as long, so going by counts would keep other words.
 const crowd = Array.from({ length: 20_000 }, (_, i) => ({
@@ -33,30 +30,19 @@ function mostUsed(words, count) {
   return ordered.slice(0, count).map((it) => it.text)
 }
 
-await withSite(process.env.SITE, async (open) => {
-  let run
+await withPages(async (open) => {
+  let page
 
-  async function openWith([first, second]) {
-    const saved = {
-      "first-writer": { name: "Ann", text: first },
-      "second-writer": { name: "Bo", text: second },
-      drawing: { strokes: [smallBox] },
-    }
-    run = await open(`${spy}; spy.reduceMotion()
-      for (const [key, value] of Object.entries(${JSON.stringify(saved)})) {
-        localStorage.setItem(key, JSON.stringify(value))
-      }`)
-    return run("spy.settled()")
+  async function openWith(texts) {
+    page = await open({ texts, stored: { drawing: smallBox } })
+    return page.settled()
   }
 
   // Makes a change, and returns the words that were then painted, the largest first.
   async function check(change, kept, leftOff) {
-    const { painted, listed, caption, faults } = await run(`spy.after(() => spy.${change})`)
+    const screen = await page.after(`spy.${change}`), { painted, listed, caption } = screen
     console.log(`${change}: ${caption}`)
-    assert.deepEqual(faults, [])
-    const shown = painted.map((it) => it.text)
-    assert.deepEqual([...shown, ...listed].sort(), kept.toSorted())
-    assert.deepEqual(await run("spy.saved()"), { painted: shown, faults: [] })
+    const shown = await page.checkPicture(screen, kept)
 
     const fit = listed.length === 0
       ? `All ${shown.length} words fit.`
@@ -68,7 +54,7 @@ await withSite(process.env.SITE, async (open) => {
 
   async function expectLargest(word, [largest, next]) {
     assert.ok(largest.text === word && largest.size > next.size + 1e-5)
-    assert.deepEqual(await run(`spy.texts(".word-card h2")`), [word])
+    assert.deepEqual(await page.run(`spy.texts(".word-card h2")`), [word])
   }
 
   const { painted } = await openWith(teaAndJam)
@@ -88,7 +74,7 @@ await withSite(process.env.SITE, async (open) => {
   const squeezed = await check(`click("Yours")`, the25, 10)
   assert.ok(squeezed.length < 25, "the box is too small for them all")
 
-  await openWith([0, 1].map((i) => crowd.map((it) => `${it.text} `.repeat(it.counts[i])).join("")))
+  await openWith(textsOf(crowd))
   for (const count of [25, 50, 100, 200]) {
     await check(`limitWords("${count}")`, mostUsed(crowd, count), crowd.length - count)
   }

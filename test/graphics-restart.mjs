@@ -2,82 +2,77 @@
 // Restarts the browser's graphics process under the built site. That wipes each canvas, and makes
 // its pen forget its settings.
 import assert from "node:assert/strict"
-import { readFile } from "node:fs/promises"
 import { setTimeout } from "node:timers/promises"
-import { reload, withSite } from "./chromium.mjs"
-
-const spy = await readFile(new URL("spy.js", import.meta.url), "utf8")
+import { drawingOf, withPages } from "./page.mjs"
 
 // A change can replace the page's canvas, so a spare one tells how far a restart has got.
-const prelude = `${spy}; spy.reduceMotion()
+const prelude = `
   const spare = document.createElement("canvas").getContext("2d")
   function next(event) {
     spare.fillRect(0, 0, 1, 1)
     return new Promise((resolve) => spare.canvas.addEventListener(event, resolve))
   }`
 
-const loop = [[100, 100], [900, 150], [500, 700]].map(([x, y]) => ({ x, y }))
-const withLoop = `${prelude}; localStorage.draft = '${JSON.stringify({ strokes: [loop] })}'`
+const withLoop = { draft: drawingOf([[100, 100], [900, 150], [500, 700]]) }
 
-const toggleLittleWords = `document.querySelector(".texts [type=checkbox]").click()`
 const padIsPainted = `spy.until(() => document.querySelector(".pad canvas")?.width > 300)`
 
-await withSite(process.env.SITE, async (open, restartGraphics) => {
-  let run
-  const after = (change) => run(`spy.after(() => { ${change} })`)
-  const pixels = () => run("spy.pixels()")
+await withPages(async (open, restartGraphics) => {
+  let page
+
+  async function openWith(options) {
+    page = await open({ prelude, ...options })
+    await page.settled()
+  }
 
   // Begins the work in the page as the restart is asked for, and gives its answer once that's over.
   async function restartDuring(work) {
-    await run(`void (window.done = Promise.all([
+    await page.run(`void (window.done = Promise.all([
       next("contextrestored"),
       (async () => { ${work} })(),
     ]))`)
     await restartGraphics()
-    return (await run("window.done"))[1]
+    return (await page.run("window.done"))[1]
   }
 
   async function expectPixels(expected, rule) {
     const deadline = performance.now() + 10_000
-    while (await pixels() !== expected) {
+    while (await page.pixels() !== expected) {
       assert.ok(performance.now() < deadline, rule)
       await setTimeout(100)
     }
   }
 
   async function expectToComeBack(what) {
-    const before = await pixels()
+    const before = await page.pixels()
     await restartDuring("")
     await expectPixels(before, `${what} comes back by itself`)
   }
 
   async function expectClearAfter(change) {
-    assert.deepEqual((await after(change)).faults, [])
-    assert.deepEqual((await run("spy.saved()")).faults, [])
+    assert.deepEqual((await page.after(change)).faults, [])
+    assert.deepEqual((await page.run("spy.saved()")).faults, [])
   }
 
   async function expectSameAfterReload() {
-    const before = await pixels()
-    await reload(run)
-    await run("spy.settled()")
-    assert.equal(await pixels(), before, "the picture is the one that a reload gives")
+    const before = await page.pixels()
+    await page.reload()
+    assert.equal(await page.pixels(), before, "the picture is the one that a reload gives")
   }
 
   for (const restarts of [1, 2]) {
-    run = await open(prelude)
-    await run("spy.settled()")
+    await openWith({})
     for (let i = 0; i < restarts; i++) await expectToComeBack("the picture")
-    await expectClearAfter(toggleLittleWords)
-    const cat = await pixels()
+    await expectClearAfter(`spy.toggle("Skip little words")`)
+    const cat = await page.pixels()
     await expectClearAfter(`spy.click("Heart")`)
     await expectSameAfterReload()
-    await after(`spy.click("Cat")`)
-    assert.equal(await pixels(), cat, "so was the cat")
+    await page.after(`spy.click("Cat")`)
+    assert.equal(await page.pixels(), cat, "so was the cat")
   }
 
-  run = await open(withLoop)
-  await run("spy.settled()")
-  await run(`spy.click("Draw"); ${padIsPainted}`)
+  await openWith({ stored: withLoop })
+  await page.run(`spy.click("Draw"); ${padIsPainted}`)
   await expectToComeBack("the drawing")
 
   // Whatever is done, and at whatever stage of a restart, the page ends up with the pixels that it
@@ -90,19 +85,15 @@ await withSite(process.env.SITE, async (open, restartGraphics) => {
     `spy.type("Second writer's text", "glyph glyph Wm nghiệng")`,
   ]
 
-  async function openSmall() {
-    run = await open(`${withLoop}
-      localStorage["first-writer"] = localStorage["second-writer"] = '{"text": "tea tea jam"}'`)
-    await run("spy.settled()")
-  }
+  const openSmall = () => openWith({ stored: withLoop, texts: ["tea tea jam", "tea tea jam"] })
 
   await openSmall()
   const undisturbed = []
   for (const change of changes) {
-    await (change.includes("Draw") ? run(`${change}; ${padIsPainted}`) : after(change))
-    undisturbed.push(await pixels())
+    await (change.includes("Draw") ? page.run(`${change}; ${padIsPainted}`) : page.after(change))
+    undisturbed.push(await page.pixels())
   }
-  const file = await run("spy.savedFile()")
+  const file = await page.run("spy.savedFile()")
 
   // What the work waits for, from when the restart is asked for.
   const stages = {

@@ -3,10 +3,9 @@
 // and then with them set aside.
 import assert from "node:assert/strict"
 import { readFile } from "node:fs/promises"
-import { withSite } from "./chromium.mjs"
+import { withPages } from "./page.mjs"
 
 const read = (path) => readFile(new URL(path, import.meta.url), "utf8")
-const spy = await read("spy.js")
 
 const vows = [
   "I promise to love you, to laugh with you and to make the tea. " +
@@ -17,14 +16,10 @@ const vows = [
 const nell = await read("../site/src/letters/nell.txt")
 const tomas = await read("../site/src/letters/tomas.txt")
 
-await withSite(process.env.SITE, async (open) => {
-  async function sizesFor([first, second], choices) {
-    const saved = { "first-writer": { text: first }, "second-writer": { text: second }, choices }
-    const run = await open(`${spy}; spy.reduceMotion()
-      for (const [key, value] of Object.entries(${JSON.stringify(saved)})) {
-        localStorage.setItem(key, JSON.stringify(value))
-      }`)
-    const { painted, faults } = await run("spy.settled()")
+await withPages(async (open) => {
+  async function sizesFor(texts, choices) {
+    const page = await open({ texts, stored: { choices } })
+    const { painted, faults } = await page.settled()
     assert.deepEqual(faults, [])
     return new Map(painted.map((it) => [it.text, it.size]))
   }

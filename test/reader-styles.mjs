@@ -2,10 +2,7 @@
 // Adds a reader's own styles to the built site, as a reading aid does. The page should take them,
 // and the picture should have the very pixels that it has without them.
 import assert from "node:assert/strict"
-import { readFile } from "node:fs/promises"
-import { withSite } from "./chromium.mjs"
-
-const spy = await readFile(new URL("spy.js", import.meta.url), "utf8")
+import { withPages } from "./page.mjs"
 
 const addStyle = (css) => `{
   const sheet = new CSSStyleSheet()
@@ -32,22 +29,22 @@ const others = [
   `@layer { :not(#a#b#c) { letter-spacing: .12em !important } }`,
 ]
 
-await withSite(process.env.SITE, async (open) => {
-  let run
-
-  async function pixelsAfter(change) {
-    await run(`spy.after(() => { ${change} })`)
-    return run("spy.pixels()")
-  }
+await withPages(async (open) => {
+  let page
 
   async function openWith(css) {
-    run = await open(`${spy}; spy.reduceMotion(); ${addStyle(css)}`)
-    await run("spy.settled()")
-    return run("spy.pixels()")
+    page = await open({ prelude: addStyle(css) })
+    await page.settled()
+    return page.pixels()
   }
 
-  const pourInto = (container) => pixelsAfter(`spy.click("${container}")`)
-  const headingSpacing = () => run(`getComputedStyle(document.querySelector("h1")).letterSpacing`)
+  async function pourInto(container) {
+    await page.after(`spy.click("${container}")`)
+    return page.pixels()
+  }
+
+  const headingSpacing = () =>
+    page.run(`getComputedStyle(document.querySelector("h1")).letterSpacing`)
 
   const cat = await openWith(""), heart = await pourInto("Heart")
   for (const css of [spaced, allSpaced]) {
@@ -56,7 +53,7 @@ await withSite(process.env.SITE, async (open) => {
     assert.ok(parseFloat(await headingSpacing()) > 3, "the heading is still spaced")
 
     await openWith("")
-    await run(addStyle(css))
+    await page.run(addStyle(css))
     assert.equal(await pourInto("Heart"), heart, `the heart is the same once ${css} is added`)
   }
 

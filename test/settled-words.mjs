@@ -2,10 +2,7 @@
 // Pours two long texts into each container of the built site, with its real workers, and holds
 // what's on the screen to the rules, word by word. The texts are made from known counts.
 import assert from "node:assert/strict"
-import { readFile } from "node:fs/promises"
-import { withSite } from "./chromium.mjs"
-
-const spy = await readFile(new URL("spy.js", import.meta.url), "utf8")
+import { drawingOf, textsOf, withPages } from "./page.mjs"
 
 const stems = [
   "fjord", "QUAY", "jiffy", "Wm", "o", "don't", "ǺǗỄǬ", "nghiệng", "щедрый", "ευχή", "مستشفى",
@@ -31,8 +28,6 @@ function vocabulary() {
     counts: [Math.ceil((1 + i % 5) * 2500 / (i + 2)), Math.floor((i % 7) * 1400 / (i + 2))],
   }))
 }
-
-const textOf = (words, side) => words.map((it) => `${it.text} `.repeat(it.counts[side])).join("")
 
 // This follows README.md, in rates over a common denominator.
 function judge(words, emphasis) {
@@ -69,61 +64,50 @@ function check(title, { painted, listed, caption, faults, widestGap }, words, em
 }
 
 // Two loops, one of which crosses itself, and a loose line across both.
-const strokes = [
+const drawing = drawingOf(
   [[4, 4], [996, 756], [996, 4], [4, 756]],
   [[500, 150], [700, 380], [500, 610], [300, 380]],
   [[40, 300], [960, 460]],
-].map((corners) => corners.map(([x, y]) => ({ x, y })))
+)
 
-function prelude(words, extra = "") {
-  const saved = {
-    "first-writer": { name: "Ann", text: textOf(words, 0) },
-    "second-writer": { name: "Bo", text: textOf(words, 1) },
-    choices: { skips_little_words: false },
-    drawing: { strokes },
-  }
-  return `${spy}; ${extra}
-    for (const [key, value] of Object.entries(${JSON.stringify(saved)})) {
-      localStorage.setItem(key, JSON.stringify(value))
-    }`
-}
+await withPages(async (open) => {
+  const stored = { choices: { skips_little_words: false }, drawing }
+  const openWith = (words, prelude) =>
+    open({ texts: textsOf(words), stored, isAnimated: true, prelude })
 
-await withSite(process.env.SITE, async (open) => {
   const words = vocabulary()
-  let run = await open(prelude(words))
-  const after = (change) => run(`spy.after(() => { ${change} })`)
-
-  const painted = check("Cat", await after(""), words)
+  let page = await openWith(words)
+  const painted = check("Cat", await page.settled(), words)
   assert.deepEqual([...stems, ...giants].filter((text) => !painted.has(text)), [])
-  check("Teapot", await after(`spy.click("Teapot")`), words)
-  check("What they share", await after(`spy.type("Emphasis", 0)`), words, 0)
+  check("Teapot", await page.after(`spy.click("Teapot")`), words)
+  check("What they share", await page.after(`spy.type("Emphasis", 0)`), words, 0)
 
   // That was a pour and a glide. The rest go straight to their places, which is quicker.
-  await run("spy.reduceMotion()")
-  check("The middle", await after(`spy.type("Emphasis", 50)`), words)
+  await page.run("spy.reduceMotion()")
+  check("The middle", await page.after(`spy.type("Emphasis", 50)`), words)
   for (const container of ["Whale", "Yours", "Heart"]) {
-    check(container, await after(`spy.click("${container}")`), words)
+    check(container, await page.after(`spy.click("${container}")`), words)
   }
 
-  check("Their favorites", await after(`spy.type("Emphasis", 100)`), words, 100)
+  check("Their favorites", await page.after(`spy.type("Emphasis", 100)`), words, 100)
 
   // The same words in capitals have other ink, which has to be measured afresh.
   const loud = words.map((it) => ({ text: it.text.toUpperCase(), counts: [it.counts[0], 0] }))
-  await after(`spy.type("Second writer's text", "")`)
-  const retyped = await after(`spy.type("First writer's text", ${JSON.stringify(textOf(loud, 0))})`)
-  check("In capitals", retyped, loud, 100)
+  await page.after(`spy.type("Second writer's text", "")`)
+  const retype = `spy.type("First writer's text", ${JSON.stringify(textsOf(loud)[0])})`
+  check("In capitals", await page.after(retype), loud, 100)
 
   // A container holds far more words if each is one character.
   const characters = Array.from({ length: 3000 }, (_, i) => ({
     text: String.fromCodePoint(0x4e00 + i),
     counts: [Math.ceil((1 + i % 5) * 200 / (i + 1)), Math.floor((i % 7) * 150 / (i + 1))],
   }))
-  run = await open(prelude(characters))
-  check("In Chinese", await after(""), characters)
+  page = await openWith(characters)
+  check("In Chinese", await page.settled(), characters)
 
-  run = await open(prelude(words, "spy.hidePixels()"))
-  check("With pixels hidden", await after(""), words)
+  page = await openWith(words, "spy.hidePixels()")
+  check("With pixels hidden", await page.settled(), words)
 
-  run = await open(prelude(words, "spy.breakWorkers()"))
-  check("With no worker", await after(""), words)
+  page = await openWith(words, "spy.breakWorkers()")
+  check("With no worker", await page.settled(), words)
 })

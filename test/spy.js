@@ -146,8 +146,9 @@ const spy = (() => {
 
   const canvas = () => document.querySelector("canvas")
   const texts = (selector) => [...document.querySelectorAll(selector)].map((it) => it.textContent)
-  const button = (label) =>
-    [...document.querySelectorAll("button")].find((it) => it.textContent.trim().startsWith(label))
+  const find = (selector, label) =>
+    [...document.querySelectorAll(selector)].find((it) => it.textContent.trim().startsWith(label))
+  const button = (label) => find("button", label)
 
   return {
     // Makes a change, waits for the words to settle, and says what the page then shows.
@@ -202,6 +203,7 @@ const spy = (() => {
     until,
     texts,
     click: (label) => button(label).click(),
+    toggle: (label) => find("label", label).control.click(),
 
     // Chooses a file that has this text, and gives the senders and counts that are then listed.
     async addChat(text) {
