@@ -205,14 +205,19 @@ const spy = (() => {
     click: (label) => button(label).click(),
     toggle: (label) => find("label", label).control.click(),
 
-    // Chooses a file that has this text, and gives the senders and counts that are then listed.
+    // Chooses a file that has this text, in the part of the page that the selector finds.
+    chooseFile(selector, text) {
+      const field = document.querySelector(`${selector} [type=file]`), chosen = new DataTransfer()
+      chosen.items.add(new File([text], "words.txt"))
+      field.files = chosen.files
+      field.dispatchEvent(new Event("change", { bubbles: true }))
+    },
+
+    // Chooses an export that has this text, and gives the senders and counts that are then listed.
     async addChat(text) {
       this.click("Add a chat")
       await until(() => document.querySelector("dialog [type=file]"))
-      const field = document.querySelector("dialog [type=file]"), chosen = new DataTransfer()
-      chosen.items.add(new File([text], "chat.txt"))
-      field.files = chosen.files
-      field.dispatchEvent(new Event("change", { bubbles: true }))
+      this.chooseFile("dialog", text)
       await until(() => button("Bring it in"))
       return texts("dialog li > *")
     },

@@ -2,7 +2,7 @@
 import storage
 import widgets/toasts
 import ./vocabulary { Side }
-import ./writers { Writer, joined, restored, sample, with_sender }
+import ./writers { Writer, restored, sample, with_sender }
 
 live first = storage.slot("first-writer", sample(:first))
 live second = storage.slot("second-writer", sample(:second))
@@ -11,8 +11,8 @@ live second = storage.slot("second-writer", sample(:second))
 pub live first_text = @first.value.text
 pub live second_text = @second.value.text
 
-pub live are_blank = Side.all.all(side => writer(side).is_blank())
-pub live are_sample = Side.all.all(side => writer(side) == sample(side))
+pub live are_blank = Side.all.all(side => writer(side).contents(side) == :nothing)
+pub live are_sample = Side.all.all(side => writer(side).contents(side) == :whole_sample)
 
 pub fn writer(side: Side) -> Writer {
   match side {
@@ -38,7 +38,7 @@ pub fn name_of(side: Side) -> Text {
   if name.is_blank() { role_of(side) } else { name.trim() }
 }
 
-pub fn kept_name(side: Side) -> Text? { writer(side).kept_name(sample(side)) }
+pub fn kept_name(side: Side) -> Text? { writer(side).kept_name(side) }
 
 pub fn set_name(side: Side, name: Text) { set_writer(side, Writer { ..writer(side), name }) }
 pub fn set_text(side: Side, text: Text) { set_writer(side, Writer { ..writer(side), text }) }
@@ -54,13 +54,10 @@ pub action clear() {
   for side in Side.all { set_writer(side, Writer {}) }
   Window.focus("text-first")
   if await toasts.show_with_button("Both texts were cleared.", "Undo") {
-    for (side, before) in cleared {
-      set_writer(side, restored(before, writer(side), sample(side)))
-    }
+    for (side, before) in cleared { set_writer(side, restored(before, writer(side), side)) }
   }
 }
 
-// A file goes after what's there already, unless that's the sample.
 pub action add_file(side: Side, file: File) {
   queue if running
 
@@ -70,11 +67,11 @@ pub action add_file(side: Side, file: File) {
     return
   }
 
-  if writer(side) == sample(side) { set_writer(side, Writer {}) }
-  before = writer(side).text
-  set_text(side, if before == sample(side).text { added } else { joined(before, added) })
+  // This is saved by itself, so that the sample stays gone even if the file is too large to save.
+  if writer(side).contents(side) == :whole_sample { set_writer(side, Writer {}) }
+  set_text(side, writer(side).text_with(added, side))
 }
 
 pub fn add_sender(side: Side, name: Text, text: Text) {
-  set_writer(side, with_sender(writer(side), sample(side), name, text))
+  set_writer(side, with_sender(writer(side), side, name, text))
 }

@@ -1,5 +1,5 @@
 fn brought_in(name: Text, text: Text, sender: Text = "Ann") -> (Text, Text) {
-  after = with_sender(Writer { name, text }, sample(:first), sender, "tea")
+  after = with_sender(Writer { name, text }, :first, sender, "tea")
   (after.name, after.text)
 }
 
@@ -17,11 +17,8 @@ test "a sender's name is cut to 40 characters, and never in the middle of one" {
 }
 
 fn undone(cleared: (Text, Text), since: (Text, Text)) -> (Text, Text) {
-  after = restored(
-    Writer { name: cleared.0, text: cleared.1 },
-    Writer { name: since.0, text: since.1 },
-    sample(:first),
-  )
+  before = Writer { name: cleared.0, text: cleared.1 }
+  after = restored(before, Writer { name: since.0, text: since.1 }, :first)
   (after.name, after.text)
 }
 
