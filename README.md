@@ -301,7 +301,7 @@ and looks through the browser's real storage.
 | From a chat or a file to two texts | `stamp`, `chat`, `senders`, `offer`, `writers` |
 | From texts to weighted words | `spelling`, `emoji`, `vocabulary`, `rates`, `ranking`, `keeping`, `little_words`, `excerpt` |
 | From a drawing to a grid | `geometry`, `silhouette`, `shapes`, `sketch`, `loops`, `room` |
-| Packing, in a worker | `ink`, `sizing`, `spots`, `packing`, `board`, `picture` |
+| Packing, in a worker | `batch`, `ink`, `sizing`, `spots`, `packing`, `board`, `picture` |
 | The proof that no word is lost | `accounting` |
 | Motion | `scene`, `pour`, `player` |
 | The canvas | `lettering`, `paint`, `surface`, `print` |

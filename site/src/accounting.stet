@@ -1,10 +1,11 @@
 // Follows each word from the vocabulary to the finished picture, by the steps that the page takes.
+import ./batch { Batch, pieces_for }
 import ./board { Placed }
 import ./ink { Ink }
 import ./keeping { is_in_play, keep, most_used }
 import ./packing { pack, times_asked, times_packed }
-import ./picture { Picture, Sprite, pieces_for }
-import ./ranking { Ranked, left_out, rank, times_among, words_to_try }
+import ./picture { Picture, Sprite }
+import ./ranking { Ranked, left_out, rank, times_among }
 import ./rates { Emphasis }
 import ./room { Room }
 import ./silhouette { Silhouette }
@@ -25,18 +26,18 @@ pub proof fn every_word_is_shown_once(
   limit: Size?,
   silhouette: Silhouette,
   room: Room,
-  count: Int,
+  tries: Int,
   inks: [Ink],
   word: Text,
 ) {
   claim if rank(vocabulary, emphasis, skipped) returns all_words
       and most_used(vocabulary, skipped, limit) returns kept
       and keep(all_words, kept) returns words
-      and words_to_try(words, count) returns tried
-      and inks.size == tried.size
-      and pieces_for(tried, inks) returns pieces
+      and Batch.of(words, tries) returns batch
+      and inks.size == batch.words.size
+      and pieces_for(batch, inks) returns pieces
       and pack(room, pieces) returns placed
-      and Picture.of(silhouette, words, tried, inks, placed) returns picture {
+      and Picture.of(silhouette, words, batch.words, inks, placed) returns picture {
     picture.sprites.count(sprite => sprite.word == word) + times_among(picture.left_out, word)
       == if is_kept(word, vocabulary, skipped, kept) { 1 } else { 0 }
   }
@@ -44,17 +45,17 @@ pub proof fn every_word_is_shown_once(
   if rank(vocabulary, emphasis, skipped) returns all_words
       and most_used(vocabulary, skipped, limit) returns kept
       and keep(all_words, kept) returns words
-      and words_to_try(words, count) returns tried
-      and inks.size == tried.size
-      and pieces_for(tried, inks) returns pieces
+      and Batch.of(words, tries) returns batch
+      and inks.size == batch.words.size
+      and pieces_for(batch, inks) returns pieces
       and pack(room, pieces) returns placed
-      and Picture.of(silhouette, words, tried, inks, placed) returns picture {
+      and Picture.of(silhouette, words, batch.words, inks, placed) returns picture {
     prove times_among(all_words, word) <= 1
     prove (times_among(all_words, word) == 1) == is_in_play(word, vocabulary, skipped)
     prove times_among(words, word)
       == if kept is some(only) and not only.has(word) { 0 } else { times_among(all_words, word) }
     prove (times_among(words, word) == 1) == is_kept(word, vocabulary, skipped, kept)
-    prove times_asked(pieces, word) <= times_among(tried, word)
+    prove times_asked(pieces, word) <= times_among(batch.words, word)
     sprites_count_as_packed(picture.sprites, placed, word)
     left_out_unless_packed(words, placed, word)
   }

@@ -1,13 +1,13 @@
 // Keeps a packed picture up to date with the words and the container.
 import worker
+import ./batch { Batch, pieces_for }
 import ./keepsake
 import ./lettering { Ruler }
 import ./packing { pack }
-import ./picture { Picture, pieces_for }
-import ./ranking { Ranked, words_to_try }
+import ./picture { Picture }
+import ./ranking { Ranked }
 import ./room { Room }
 import ./silhouette { Silhouette }
-import ./spelling { is_very_long }
 
 // Each word takes about a millisecond to try, and this many fill most containers.
 const words_at_first = 800
@@ -46,35 +46,34 @@ action catch_up() {
 
 // Tries more and more of the words, until the container is full or the picture is out of date.
 fn fill(words: List<Ranked>, silhouette: Silhouette) -> Picture {
-  var count = words_at_first
+  var tries = words_at_first
   loop {
-    tried = words_to_try(words, count)
-    packed = await arrange(words, tried, silhouette)
-    if tried.size == words.size or @is_out_of_date { return packed }
+    batch = Batch.of(words, tries)
+    packed = await arrange(words, batch, silhouette)
+    if batch.words.size == words.size or @is_out_of_date { return packed }
 
-    // Trying more of the shorter words can change the scale, so very long ones have no say in that.
-    shorter = tried.filter(ranked => not is_very_long(ranked.spelling))
-    has_room = if shorter.size == count and tried.size > count {
-      (await arrange(shorter, shorter, silhouette)).has_room_to_spare(shorter)
+    has_room = if batch.stand_in() is some(ordinary) {
+      (await arrange(ordinary.words, ordinary, silhouette)).has_room_to_spare(ordinary.words)
     } else {
-      packed.has_room_to_spare(tried)
+      packed.has_room_to_spare(batch.words)
     }
 
     if @is_out_of_date or not has_room { return packed }
-    count *= 2
+    tries *= 2
   }
 }
 
-// Packs the words that are to be tried, and lists the rest.
-fn arrange(words: List<Ranked>, tried: List<Ranked>, silhouette: Silhouette) -> Picture {
+// Packs the words that are in the batch, and lists the rest.
+fn arrange(words: List<Ranked>, batch: Batch, silhouette: Silhouette) -> Picture {
   // accounting.stet proves this of the steps below, but a proof can't follow them into the worker.
   tested claim is_permutation(
     result.sprites.map(sprite => sprite.word) + result.left_out.map(ranked => ranked.word),
     words.map(ranked => ranked.word),
   )
 
-  inks = @ruler.inks_of(tried.map(ranked => ranked.spelling))
-  pieces = pieces_for(tried, inks)
+  inks = @ruler.inks_of(batch.words.map(ranked => ranked.spelling))
+  pieces = pieces_for(batch, inks)
   in_worker = await worker.run(() => pack(Room.inside(silhouette), pieces))
-  Picture.of(silhouette, words, tried, inks, in_worker else pack(Room.inside(silhouette), pieces))
+  placed = in_worker else pack(Room.inside(silhouette), pieces)
+  Picture.of(silhouette, words, batch.words, inks, placed)
 }

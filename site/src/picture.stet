@@ -6,8 +6,6 @@ import ./ranking { Ranked, left_out }
 import ./rates { Leaning }
 import ./room { cell_center, turn_angle }
 import ./silhouette { Silhouette }
-import ./sizing { Piece }
-import ./spelling { is_very_long }
 
 // Where a word's middle is, and how it's written.
 pub data Pose { position: Point, size: F64, angle: F64, opacity: F64 = 1.0 }
@@ -34,26 +32,6 @@ pub fn Picture.has_room_to_spare(self, tried: [Ranked]) -> Bool {
   settled = Set.of(@sprites.map(sprite => sprite.word))
   lightest = tried[tried.size * 3 / 4..]
   2 * lightest.count(ranked => settled.has(ranked.word)) > lightest.size
-}
-
-// `inks` has the ink of each word.
-pub fn pieces_for(words: [Ranked], inks: [Ink]) -> List<Piece> {
-  require inks.size == words.size
-  claim result.size == inks.size
-  claim every i, piece in result {
-    piece.word == words[i].word and identical(piece.ink, inks[i])
-  }
-
-  // A very long word has no say in the sizes, unless they're all that long.
-  shorter = words.first_where(ranked => not is_very_long(ranked.spelling))
-  heaviest = F64(max((shorter else words.first())?.weight else 0, 1))
-  List.filled_by(inks.size, i => Piece {
-    word: words[i].word,
-    share: F64(words[i].weight) / heaviest,
-    bias: F64(words[i].rates.second) / F64(words[i].rates.combined()),
-    ink: inks[i],
-    has_say: shorter is none or not is_very_long(words[i].spelling),
-  })
 }
 
 // Whether the sprite is in full view, just where the word was packed.

@@ -1,7 +1,6 @@
 // Puts the words in order of weight, and says which of them a picture has left out.
 import ./board { Placed }
 import ./rates { Emphasis, Rates }
-import ./spelling { is_very_long }
 import ./vocabulary { Counts, Term, Vocabulary }
 
 pub data Ranked { key word: Text, spelling: Text, counts: Counts, rates: Rates, weight: Int }
@@ -70,26 +69,6 @@ fn weigh(word: Text, term: Term, totals: Counts, emphasis: Emphasis) -> Ranked {
 
 pub spec fn times_among(words: [Ranked], word: Text) -> Int {
   words.count(ranked => ranked.word == word)
-}
-
-// The heaviest words, down to where `count` of them aren't very long. The very long ones among
-// those have `count` tries of their own, so that they take none from the others.
-pub fn words_to_try(words: [Ranked], count: Int) -> List<Ranked> {
-  claim every word: Text { times_among(result, word) <= times_among(words, word) }
-
-  var tried = List<Ranked>(), shorter = 0
-  for ranked in words {
-    if not is_very_long(ranked.spelling) {
-      if shorter == count { break }
-      shorter += 1
-    } else if tried.size - shorter == count {
-      continue
-    }
-
-    tried.push(ranked)
-  }
-
-  tried
 }
 
 // This goes by what was really placed, so it doesn't rely on the search to own up.

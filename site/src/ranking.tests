@@ -27,20 +27,3 @@ test "the words that weren't placed are left out, in order" {
   placed = [Placed { word: "home", size: 1.0, turn: 0, column: 0, row: 0, footprint: [] }]
   expect left_out(words, placed).map(ranked => ranked.word) == ["sea", "gull", "the"]
 }
-
-test "the same shorter words are tried, whatever very long ones are among them" (
-  are_long: List<Bool>,
-  tries: u8,
-) {
-  spellings = List.filled_by(
-    are_long.size,
-    i => i.zero_pad(5).pad_end(if are_long[i] { 21 } else { 20 }, fill: 'o'),
-  )
-  words = ranked_from(spellings.join(" "))
-  count = 1 + Int(tries) % 8
-  tried = words_to_try(words, count).map(ranked => ranked.word)
-  shorter = spellings.filter(word => word.size == 20)
-  expect tried.filter(word => word.size == 20) == shorter[..min(count, shorter.size)]
-  expect spellings[..min(count, spellings.size)].all(word => tried.has(word))
-  expect tried == tried.sorted() and tried.size <= 2 * count
-}

@@ -1,9 +1,9 @@
 import math { pi }
+import ./batch { Batch, pieces_for }
 import ./board { Placed }
 import ./fixtures { Letters, ink_of, ranked_from }
 import ./ink { Ink }
 import ./packing { pack }
-import ./picture { pieces_for }
 import ./room { Room }
 import ./shapes
 
@@ -53,7 +53,7 @@ test "in a packed picture, every corner of every word's ink picks that word" {
   silhouette = each(shapes.cat, shapes.teapot, shapes.heart, shapes.whale)
   words = ranked_from(List.filled_by(300, i => "w{i} ".repeat(1 + 40 / (i + 1))).join(""))
   inks = List.filled_by(words.size, i => ink_ending_tall(1 + i * 7 % 6))
-  placed = pack(Room.inside(silhouette), pieces_for(words, inks))
+  placed = pack(Room.inside(silhouette), pieces_for(Batch.of(words, words.size), inks))
   scene = Scene.still(Picture.of(silhouette, words, words, inks, placed))
   expect scene.sprites.size > 100
   for i, ranked in words {

@@ -1,3 +1,4 @@
+import ./board { Placed }
 import ./fixtures { Letters, box_of, ink_of, ranked_from }
 import ./packing { pack }
 import ./ranking { rank }
@@ -10,8 +11,10 @@ fn inks_of(words: [Ranked]) -> List<Ink> {
   words.map(ranked => ink_of([Letters { count: ranked.spelling.char_count() }]))
 }
 
+fn batch_of_all(words: [Ranked]) -> Batch { Batch.of(words, words.size) }
+
 fn packed(words: [Ranked], width: Int, height: Int) -> List<Placed> {
-  pack(Room.inside(box_of(width, height)), pieces_for(words, inks_of(words)))
+  pack(Room.inside(box_of(width, height)), pieces_for(batch_of_all(words), inks_of(words)))
 }
 
 fn size_of(word: Str, placed: [Placed]) -> F64? {
@@ -77,7 +80,7 @@ test "if every word is very long, they're sized as any others of their shape wou
   words = ranked_from("{twenty_one_letters} {twenty_one_letters} S{"o".repeat(40)}")
   inks = inks_of(words)
   shortened = words.map(ranked => Ranked { ..ranked, spelling: "tea" })
-  expect pieces_for(words, inks) == pieces_for(shortened, inks)
+  expect pieces_for(batch_of_all(words), inks) == pieces_for(batch_of_all(shortened), inks)
   expect packed(words, 400, 300).size == 2
 }
 
@@ -85,4 +88,27 @@ test "a very long word that has all the weight of two huge texts is left out" {
   var words = ranked_from("{twenty_one_letters} tea")
   (words[0].weight, words[1].weight) = (Int.max_value(), 0)
   expect packed(words, 400, 300).map(it => it.word) == ["tea"]
+}
+
+test "the same shorter words are tried, whatever very long ones are among them" (
+  are_long: List<Bool>,
+  tries: u8,
+) {
+  spellings = List.filled_by(
+    are_long.size,
+    i => i.zero_pad(5).pad_end(if are_long[i] { 21 } else { 20 }, fill: 'o'),
+  )
+  words = ranked_from(spellings.join(" "))
+  count = 1 + Int(tries) % 8
+  tried = Batch.of(words, count).words.map(ranked => ranked.word)
+  shorter = spellings.filter(word => word.size == 20)
+  expect tried.filter(word => word.size == 20) == shorter[..min(count, shorter.size)]
+  expect spellings[..min(count, spellings.size)].all(word => tried.has(word))
+  expect tried == tried.sorted() and tried.size <= 2 * count
+}
+
+test "a stand-in is only needed if very long words were tried, and more ordinary ones could be" {
+  words = ranked_from("bun cake {twenty_one_letters} tea")
+  stand_ins = [1, 2, 3, 4].map(tries => Batch.of(words, tries).stand_in()?.words.map(it => it.word))
+  expect stand_ins == [none, some(["bun", "cake"]), some(["bun", "cake", "tea"]), none]
 }
