@@ -57,35 +57,36 @@ pub fn pack(room: Room, pieces: [Piece]) -> List<Placed> {
   spots = spots_in(room)
   if spots.is_empty() { return [] }
   hopeful = hopeful_among(pieces, room, spots)
-  start = start_for(room, spots, hopeful.filter(piece => piece.has_say))
+  var layout = start_for(room, spots, hopeful.filter(piece => piece.has_say))
+  spec start = layout
+  layout.add(hopeful, spots, :last)
+  placed = largest_first(layout.board)
+
+  // The rest is proof. It makes no difference whether the hopeless words are dropped first or last.
   proof filters_commute(
     pieces,
     piece => piece.has_say,
     piece => not is_hopeless(Board(room), shuffled(spots), piece),
   )
-  board = finished(start, spots, hopeful)
-  spec unsorted = board.words
-  prove every word in start.board.words { is_laid_from(word, hopeful, start.scale) }
-  prove every word in board.words { is_laid_from(word, hopeful, start.scale) }
-  prove every word in board.words { is_laid_from(word, pieces, start.scale) }
-  prove every word: Text { times_asked(hopeful, word) <= times_asked(pieces, word) }
+
+  // The last round skips what the leading one placed, so no word is packed twice.
   prove every word: Text {
     times_packed(start.board.words, word) <= times_asked(hopeful, word)
   }
 
-  // A word with no say waits for the leading ones, even if it's larger.
-  placed = board.words.sorted_by(word => (-word.size).ordered_bits())
-  prove every word: Text { times_packed(placed, word) == times_packed(unsorted, word) }
+  // Each word is at the scale that the leading ones began with, and those are all still there.
+  prove every word in layout.board.words { is_laid_from(word, hopeful, start.scale) }
+  prove every word in layout.board.words { is_laid_from(word, pieces, start.scale) }
   prove every word in placed { is_laid_from(word, pieces, start.scale) }
-  prove every word in unsorted { is_among(word, placed) }
   prove every word in start.board.words { is_among(word, placed) }
   placed
 }
 
-// The scale for a picture, and a board with just its leading words.
-data Start { scale: F64, board: Board }
+// The words that have been placed so far, and the scale that sizes them all.
+data Layout { scale: F64, board: Board }
 
-fn start_for(room: Room, spots: [Spot], pieces: [Piece]) -> Start {
+// Chooses the scale, and places just the leading words.
+fn start_for(room: Room, spots: [Spot], pieces: [Piece]) -> Layout {
   claim result.board.is_open == room.is_open
   claim every word in result.board.words { is_laid_from(word, pieces, result.scale) }
   claim every word: Text {
@@ -94,65 +95,63 @@ fn start_for(room: Room, spots: [Spot], pieces: [Piece]) -> Start {
 
   var scale = scale_to_fill(pieces, room.area())
   loop {
-    if lead_at(scale, room, spots, pieces) is some(board) { return Start { scale, board } }
+    var layout = Layout { scale, board: Board(room) }
+    if layout.add(pieces, spots, :leading) { return layout }
     scale *= 0.92
   }
 }
 
-// Gives up, and returns none, if a leading word would do better at a smaller scale.
-fn lead_at(scale: F64, room: Room, spots: [Spot], pieces: [Piece]) -> Board? {
-  claim if result is some(board) { board.is_open == room.is_open }
-  claim if result is some(board) {
-    every word in board.words { is_laid_from(word, pieces, scale) }
-  }
+// The leading round tries a scale on the heaviest words, and the last tries every word.
+type Round = leading | last
 
-  claim if result is some(board) {
-    every word: Text { times_packed(board.words, word) <= times_asked(pieces, word) }
-  }
-
-  homes = homes_for(pieces, scale, spots)
-  var board = Board(room), free_spots = shuffled(spots)
-  for rank, piece in pieces[..min(pieces.size, leading_words)] {
-    size = size_for(piece.share, scale)
-    if find_place(board, free_spots, homes[rank], piece, size) is some(placed) {
-      settle(edit board, edit free_spots, placed)
-    } else if size > smallest_size {
-      return none
-    }
-  }
-
-  board
-}
-
-// Adds each of the pieces that isn't on the board yet, if there's room for it.
-fn finished(start: Start, spots: [Spot], pieces: [Piece]) -> Board {
-  claim result.is_open == start.board.is_open
-  claim every word in start.board.words { is_among(word, result.words) }
-  claim every word in result.words {
-    is_among(word, start.board.words) or is_laid_from(word, pieces, start.scale)
+// Adds each of the round's pieces that isn't on the board yet, if there's room for it. The leading
+// round gives up, and returns false, at a word that would do better at a smaller scale.
+fn Layout.add(edit self, pieces: [Piece], spots: [Spot], round: Round) -> ignorable Bool {
+  claim identical(@scale, old @scale) and @board.is_open == old @board.is_open
+  claim every word in old @board.words { is_among(word, @board.words) }
+  claim every word in @board.words {
+    is_among(word, old @board.words) or is_laid_from(word, pieces, @scale)
   }
 
   claim every word: Text {
-    times_packed(result.words, word)
-      <= max(times_packed(start.board.words, word), times_asked(pieces, word))
+    times_packed(@board.words, word)
+      <= max(times_packed(old @board.words, word), times_asked(pieces, word))
   }
 
-  homes = homes_for(pieces, start.scale, spots)
-  var board = start.board, free_spots = shuffled(spots).filter(spot => is_free(start.board, spot))
-  for rank, piece in pieces {
+  homes = homes_for(pieces, @scale, spots)
+  earlier = @board.words.map(placed => placed.word)
+  count = if round == :leading { min(pieces.size, leading_words) } else { pieces.size }
+  var free_spots = shuffled(spots).filter(spot => is_free(@board, spot))
+  for rank, piece in pieces[..count] {
     invariant every word: Text {
-      times_packed(board.words, word)
-        <= max(times_packed(start.board.words, word), times_asked(pieces[..rank], word))
+      times_packed(@board.words, word)
+        <= max(times_packed(old @board.words, word), times_asked(pieces[..rank], word))
     }
 
-    if start.board.words.any(leading => leading.word == piece.word) { continue }
-    size = size_for(piece.share, start.scale)
-    if find_place(board, free_spots, homes[rank], piece, size) is some(placed) {
-      settle(edit board, edit free_spots, placed)
+    if earlier.has(piece.word) { continue }
+    size = size_for(piece.share, @scale)
+    if find_place(@board, free_spots, homes[rank], piece, size) is some(placed) {
+      settle(edit @board, edit free_spots, placed)
+    } else if round == :leading and size > smallest_size {
+      return false
     }
   }
 
-  board
+  true
+}
+
+// A word with no say is placed after the leading ones, even if it's larger.
+fn largest_first(board: Board) -> List<Placed> {
+  claim every word: Text {
+    times_packed(result, word) == times_packed(board.words, word)
+  }
+
+  claim every word in board.words { is_among(word, result) }
+  claim every later in 0..result.size {
+    every earlier in 0..later { are_apart(result[earlier], result[later]) }
+  }
+
+  board.words.sorted_by(word => (-word.size).ordered_bits())
 }
 
 fn settle(edit board: Board, edit free_spots: List<Spot>, placed: Placed) {
@@ -179,6 +178,8 @@ fn find_place(board: Board, spots: [Spot], home: Spot, piece: Piece, size: F64) 
 }
 
 fn hopeful_among(pieces: [Piece], room: Room, spots: [Spot]) -> List<Piece> {
+  claim every word: Text { times_asked(result, word) <= times_asked(pieces, word) }
+
   (empty, mixed) = (Board(room), shuffled(spots))
   pieces.filter(piece => not is_hopeless(empty, mixed, piece))
 }
