@@ -1,5 +1,6 @@
 // Reads an exported WhatsApp chat, and keeps just what people wrote.
 import unicode
+import ./emoji { is_emoji_ending }
 import ./spelling { mentions }
 import ./stamp { Form, read_stamp }
 
@@ -79,10 +80,6 @@ fn is_unseen(character: Char) -> Bool {
 
 fn is_blank(text: Str) -> Bool { unicode.trim_where(text, is_unseen).is_empty() }
 
-// An emoji can end in a selector or in tags, which are invisible but are part of it.
 fn trimmed(text: Str) -> Str {
-  unicode.trim_where(
-    text,
-    it => is_unseen(it) and it is not ('\u{fe0e}' | '\u{fe0f}' | '\u{e0020}'..='\u{e007f}'),
-  )
+  unicode.trim_where(text, character => is_unseen(character) and not is_emoji_ending(character))
 }

@@ -70,6 +70,9 @@ pub fn EmojiReader.read(edit self, character: Char) -> EmojiRole {
   if @so_far == :nothing { :apart } else { :begins }
 }
 
+// Selectors and tags are invisible, but an emoji can end in them.
+pub fn is_emoji_ending(character: Char) -> Bool { part_of(character) is :selector | :tag }
+
 // The selectors only ask for an emoji to be drawn with color or without.
 pub fn without_selectors(emoji: Str) -> Text {
   emoji.replace("\u{fe0f}", "").replace("\u{fe0e}", "")

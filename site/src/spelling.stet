@@ -86,6 +86,36 @@ spec fn is_mid_word(text: Str, at: Int) -> Bool {
   0 < at < text.size and is_letter_or_digit(text[at - 1]) and is_letter_or_digit(text[at])
 }
 
+// Where a word starts and ends, in bytes.
+type Span = (Size, Size)
+
+// What `mentions` claims, for the text before `end`. A word that reaches `end` may yet go on.
+spec fn are_words_up_to(end: Int, text: Str, spans: [Span]) -> Bool {
+  (every span in spans { span.0 < span.1 <= end })
+    and (every i in 1..spans.size { spans[i - 1].1 <= spans[i].0 })
+    and (every at in 0..end {
+      if is_letter_or_digit(text[at]) {
+        any span in spans { span.0 <= at < span.1 }
+      }
+    })
+    and (every span in spans {
+      every at in span.0..span.1 { not parts_words(text[at]) }
+    })
+    and (every span in spans { has_no_stray_backtick(text, span.0, span.1) })
+    and every span in spans { span.1 == end or not is_mid_word(text, span.1) }
+}
+
+// Whether a word could run on over these bytes. A backtick among them has to count as an
+// apostrophe, so that only a letter can follow, and has nothing after it but invisible characters.
+spec fn can_be_mid_word(text: Str, start: Int, end: Int, between: Kind?) -> Bool {
+  every at in start..end {
+    not parts_words(text[at])
+      and if text[at] == '`' {
+        between == some(:apostrophe) and (at == end - 1 or text[at + 1] >= 128)
+      }
+  }
+}
+
 // Every use of a word in `text`, in order.
 pub fn mentions(text: Str, counts_emoji: Bool = false) -> List<Mention> {
   claim every mention in result { text.slice(mention.start, mention.end) == mention.spelling }
@@ -109,36 +139,27 @@ pub fn mentions(text: Str, counts_emoji: Bool = false) -> List<Mention> {
   claim every mention in result { has_no_stray_backtick(text, mention.start, mention.end) }
   claim every mention in result { not is_mid_word(text, mention.end) }
 
-  var spans = List<(Size, Size)>(), last = Kind.gap, between: Kind? = none, end: Size = 0
+  // The words so far, and how many bytes have been read.
+  var spans = List<Span>(), end: Size = 0
+
+  // The kind of character that the latest word ends in, leaving aside accents and the like. It's a
+  // gap until there's a word.
+  var last = Kind.gap
+
+  // What has been seen since that word: nothing, the kind of one character, or a gap for any more.
+  var between: Kind? = none
+
   var emoji_reader = EmojiReader()
   for character in text.chars {
     invariant end <= text.size and _rest.bytes == text.bytes[end..]
-    invariant every span in spans { span.0 < span.1 <= end }
-    invariant every i in 1..spans.size { spans[i - 1].1 <= spans[i].0 }
-    invariant every i in 0..end {
-      if is_letter_or_digit(text[i]) {
-        any span in spans { span.0 <= i < span.1 }
-      }
-    }
+    invariant are_words_up_to(end, text, spans)
 
-    invariant every span in spans {
-      every i in span.0..span.1 { not parts_words(text[i]) }
-    }
-
+    // While the latest word can still go on, what it would take in breaks no claim.
     invariant if last != :gap and between != some(:gap) {
-      every i in spans[spans.size - 1].1..end { not parts_words(text[i]) }
+      can_be_mid_word(text, spans[spans.size - 1].1, end, between)
     }
 
-    invariant every span in spans { has_no_stray_backtick(text, span.0, span.1) }
-    invariant if last != :gap and between != some(:gap) {
-      every i in spans[spans.size - 1].1..end {
-        if text[i] == '`' {
-          between == some(:apostrophe) and (i == end - 1 or text[i + 1] >= 128)
-        }
-      }
-    }
-
-    invariant every span in spans { span.1 == end or not is_mid_word(text, span.1) }
+    // A letter or digit always leaves its word open to the next one.
     invariant if end > 0 and is_letter_or_digit(text[end - 1]) {
       last is :letter | :digit and between is none
     }
@@ -146,6 +167,8 @@ pub fn mentions(text: Str, counts_emoji: Bool = false) -> List<Mention> {
     role = if counts_emoji { emoji_reader.read(character) } else { EmojiRole.apart }
     (at, kind) = (end, kind_among_emoji(character, role))
     end += character.utf8_size()
+
+    // The claims are about bytes, and only an ASCII character has an ASCII byte.
     prove if character < '\u{80}' { end == at + 1 and Int(text[at]) == Int(character) }
     prove if character >= '\u{80}' {
       every i in at..end { text[i] >= 128 }
@@ -175,10 +198,19 @@ fn mention_at(text: Str, start: Size, end: Size) -> Mention {
   Mention { start, end, spelling, word: word_for(spelling) }
 }
 
+// Every sign that serves as an apostrophe is counted as the straight one.
+fn straightened(character: Char) -> Char {
+  if kind_of(character) == :apostrophe { '\'' } else { character }
+}
+
+// The ASCII that's counted as it's written, but for its case.
+const plain_ascii = ascii_set_where(byte => straightened(Char(byte)) == Char(byte))
+
 // The form under which a spelling is counted. Case, the style of apostrophe, the way that an accent
 // was typed and invisible characters, which chat apps scatter about, make no difference to it.
 pub fn word_for(spelling: Str) -> Text {
-  if spelling.bytes.all(byte => byte < 128 and byte != '`') { return spelling.lower_ascii() }
+  // This is only a short cut, which most words can take.
+  if spelling.bytes.all(byte => plain_ascii.has(byte)) { return spelling.lower_ascii() }
 
   // Only an emoji begins with a sign. Its joiners and tags are invisible, but say which one it is.
   var rest = spelling
@@ -188,8 +220,7 @@ pub fn word_for(spelling: Str) -> Text {
 
   var visible = ""
   for character in spelling.chars {
-    if unicode.is_default_ignorable(character) { continue }
-    visible.push_char(if kind_of(character) == :apostrophe { '\'' } else { character })
+    if not unicode.is_default_ignorable(character) { visible.push_char(straightened(character)) }
   }
 
   // Unicode folds the Turkish İ to an i with a second dot.
