@@ -50,8 +50,8 @@ function check(title, { painted, listed, caption, faults, widestGap }, words, em
 
   const truth = judge(words, emphasis)
   assert.deepEqual([...painted.map((it) => it.text), ...listed].sort(), [...truth.keys()].sort())
-  const [inside, leftOut] = [painted, listed].map((it) => it.length.toLocaleString("en"))
-  assert.equal(caption, `${inside} words fit, and ${leftOut} didn't.`)
+  const [inside, unplaced] = [painted, listed].map((it) => it.length.toLocaleString("en"))
+  assert.equal(caption, `${inside} words fit, and ${unplaced} didn't.`)
 
   const weightOf = (word) => truth.get(word.text).weight
   const lightestFirst = painted.toSorted((a, b) => weightOf(a) - weightOf(b))

@@ -5,7 +5,7 @@ import ./ink { Ink }
 import ./keeping { is_in_play, keep, most_used }
 import ./packing { pack, times_asked, times_packed }
 import ./picture { Picture, Sprite }
-import ./ranking { Ranked, left_out, rank, times_among }
+import ./ranking { Ranked, unplaced, rank, times_among }
 import ./rates { Emphasis }
 import ./room { Room }
 import ./silhouette { Silhouette }
@@ -38,7 +38,7 @@ pub proof fn every_word_is_shown_once(
       and pieces_for(batch, inks) returns pieces
       and pack(room, pieces) returns placed
       and Picture.of(silhouette, words, batch.words, inks, placed) returns picture {
-    picture.sprites.count(sprite => sprite.word == word) + times_among(picture.left_out, word)
+    picture.sprites.count(sprite => sprite.word == word) + times_among(picture.unplaced, word)
       == if is_kept(word, vocabulary, skipped, kept) { 1 } else { 0 }
   }
 
@@ -57,7 +57,7 @@ pub proof fn every_word_is_shown_once(
     prove (times_among(words, word) == 1) == is_kept(word, vocabulary, skipped, kept)
     prove times_asked(pieces, word) <= times_among(batch.words, word)
     sprites_count_as_packed(picture.sprites, placed, word)
-    left_out_unless_packed(words, placed, word)
+    unplaced_unless_packed(words, placed, word)
   }
 }
 
@@ -68,8 +68,8 @@ proof fn sprites_count_as_packed(sprites: [Sprite], placed: [Placed], word: Text
   if sprites.size > 0 { sprites_count_as_packed(sprites[1..], placed[1..], word) }
 }
 
-proof fn left_out_unless_packed(words: [Ranked], placed: [Placed], word: Text) {
-  claim times_among(left_out(words, placed), word)
+proof fn unplaced_unless_packed(words: [Ranked], placed: [Placed], word: Text) {
+  claim times_among(unplaced(words, placed), word)
     == if times_packed(placed, word) == 0 { times_among(words, word) } else { 0 }
 
   prove (times_packed(placed, word) > 0) == placed.map(settled => settled.word).has(word)

@@ -6,7 +6,7 @@ import ./sketchpad { Sketchpad }
 import ./stage { Stage }
 import ./texts_panel { TextsPanel }
 import ./word_card { WordCard }
-import ./word_lists { LeftOut, WordTable }
+import ./word_lists { UnplacedWords, WordTable }
 
 view Page() {
   <main class="page light">
@@ -32,7 +32,7 @@ view Page() {
       <TextsPanel/>
     </aside>
     <div class="lists">
-      <LeftOut/>
+      <UnplacedWords/>
       <WordTable/>
     </div>
     <toasts.ToastList/>

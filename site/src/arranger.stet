@@ -67,7 +67,7 @@ fn fill(words: List<Ranked>, silhouette: Silhouette) -> Picture {
 fn arrange(words: List<Ranked>, batch: Batch, silhouette: Silhouette) -> Picture {
   // accounting.stet proves this of the steps below, but a proof can't follow them into the worker.
   tested claim is_permutation(
-    result.sprites.map(sprite => sprite.word) + result.left_out.map(ranked => ranked.word),
+    result.sprites.map(sprite => sprite.word) + result.unplaced.map(ranked => ranked.word),
     words.map(ranked => ranked.word),
   )
 

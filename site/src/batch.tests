@@ -84,7 +84,7 @@ test "if every word is very long, they're sized as any others of their shape wou
   expect packed(words, 400, 300).size == 2
 }
 
-test "a very long word that has all the weight of two huge texts is left out" {
+test "a very long word that has all the weight of two huge texts gets no place" {
   var words = ranked_from("{twenty_one_letters} tea")
   (words[0].weight, words[1].weight) = (Int.max_value(), 0)
   expect packed(words, 400, 300).map(it => it.word) == ["tea"]

@@ -59,14 +59,14 @@ pub view Legend() {
 pub view Caption() {
   <p class="caption" role="status">
     if arranger.picture is some(picture) {
-      (inside, outside) = (picture.sprites.size, picture.left_out.size)
-      if outside > 0 {
-        "{inside.with_noun("word", "words")} fit, and "
-        <a href="#left-out">"{outside.with_commas()} didn't"</a>
+      (placed, unplaced) = (picture.sprites.size, picture.unplaced.size)
+      if unplaced > 0 {
+        "{placed.with_noun("word", "words")} fit, and "
+        <a href="#left-out">"{unplaced.with_commas()} didn't"</a>
         "."
-      } else if inside > 1 {
-        "All {inside.with_commas()} words fit."
-      } else if inside == 1 {
+      } else if placed > 1 {
+        "All {placed.with_commas()} words fit."
+      } else if placed == 1 {
         "The one word fits."
       } else if not keepsake.words.is_empty() {
         "Finding room for the words…"

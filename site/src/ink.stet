@@ -126,7 +126,7 @@ fn is_level_with(a: Bounds, b: Bounds) -> Bool {
 
 // The air around a word, as a share of its size. There's more at its ends, so that two words on
 // one line don't read as one.
-const air_beside = 0.07
+pub const air_beside = 0.07
 const air_above = 0.012
 
 // A browser moves a level word up or down to a whole pixel. On the coarsest canvas that's as much

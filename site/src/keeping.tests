@@ -50,7 +50,7 @@ fn text_of(uses: [Int]) -> Text {
   List.filled_by(uses.size, i => "{word_at(i)} ".repeat(uses[i])).join("")
 }
 
-// From the ticket's words: a word is kept if fewer than `limit` others come ahead of it.
+// The plain model: a word is kept if fewer than `limit` others come ahead of it.
 fn plainly_kept(usages: [Usage], limit: Int) -> List<Text> {
   first_length = max(usages.sum(usage => usage.first), 1)
   second_length = max(usages.sum(usage => usage.second), 1)

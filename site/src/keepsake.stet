@@ -64,6 +64,8 @@ pub live words = rank(@vocabulary, @emphasis, @skipped)
 // The table has all those words, and the picture only these.
 live most_used_words = most_used(@vocabulary, @skipped, @word_limit.count)
 pub live kept_words = keep(@words, @most_used_words)
+
+// A word that's left off isn't kept, so it's never tried. One that doesn't fit is called unplaced.
 pub live left_off_count = @words.size - @kept_words.size
 
 pub fn excerpt(side: Side, word: Str) -> Excerpt? {

@@ -93,7 +93,7 @@ test "a few words grow to fill the container, and all of them fit" {
   expect placed.size == count and placed[0].size > 100.0
 }
 
-test "a word that's too long to fit is left out, and doesn't shrink the rest" {
+test "a word that's too long to fit gets no place, and doesn't shrink the rest" {
   var pieces = pieces_of(60)
   pieces[3] = piece_of(3, 500, 0.5)
   placed = expect_rules_kept(shapes.heart, pieces)

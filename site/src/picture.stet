@@ -1,8 +1,8 @@
-// A finished arrangement, and the scenes that are painted from one.
+// A finished arrangement: each packed word as it's to be painted, and those that didn't fit.
 import ./board { Placed }
 import ./geometry { Point }
 import ./ink { Ink }
-import ./ranking { Ranked, left_out }
+import ./ranking { Ranked, unplaced }
 import ./rates { Leaning }
 import ./room { cell_center, turn_angle }
 import ./silhouette { Silhouette }
@@ -25,7 +25,7 @@ pub data Sprite {
 pub fn Sprite.posed(self, pose: Pose) -> Sprite { Sprite { ..self, pose } }
 
 // The heaviest words come first.
-pub data Picture { silhouette: Silhouette, sprites: List<Sprite> = [], left_out: List<Ranked> = [] }
+pub data Picture { silhouette: Silhouette, sprites: List<Sprite> = [], unplaced: List<Ranked> = [] }
 
 // Whether most of the lightest quarter of the words that were tried found a place.
 pub fn Picture.has_room_to_spare(self, tried: [Ranked]) -> Bool {
@@ -66,11 +66,11 @@ pub fn Picture.of(
     any i, ink in inks { is_written_as(sprite, tried[i], ink) }
   }
 
-  claim result.left_out == left_out(words, placed)
+  claim result.unplaced == unplaced(words, placed)
 
   ranks = Map.of(List.filled_by(inks.size, i => i), i => (tried[i].word, i))
   sprites = placed.map(word => sprite_for(word, tried[ranks[word.word]], inks[ranks[word.word]]))
-  Picture { silhouette, sprites, left_out: left_out(words, placed) }
+  Picture { silhouette, sprites, unplaced: unplaced(words, placed) }
 }
 
 fn sprite_for(placed: Placed, ranked: Ranked, ink: Ink) -> Sprite {

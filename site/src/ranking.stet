@@ -1,4 +1,4 @@
-// Puts the words in order of weight, and says which of them a picture has left out.
+// Puts the words in order of weight, and says which of them found no place in a picture.
 import ./board { Placed }
 import ./rates { Emphasis, Rates }
 import ./vocabulary { Counts, Term, Vocabulary }
@@ -39,7 +39,6 @@ pub fn rank(vocabulary: Vocabulary, emphasis: Emphasis, skipped: Set<Text>) -> L
   }
 
   claim has_no_repeats(result)
-  claim every i in 1..result.size { result[i - 1].weight >= result[i].weight }
   claim every later in 0..result.size {
     every earlier in 0..later { goes_before(result[earlier], result[later]) }
   }
@@ -72,7 +71,7 @@ pub spec fn times_among(words: [Ranked], word: Text) -> Int {
 }
 
 // This goes by what was really placed, so it doesn't rely on the search to own up.
-pub fn left_out(words: [Ranked], placed: [Placed]) -> List<Ranked> {
+pub fn unplaced(words: [Ranked], placed: [Placed]) -> List<Ranked> {
   claim result == words.filter(ranked => not placed.map(settled => settled.word).has(ranked.word))
 
   settled = Set.of(placed.map(settled => settled.word))

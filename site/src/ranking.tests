@@ -22,8 +22,8 @@ test "repeating either text doesn't change the order" (emphasis: Emphasis, extra
   expect order(first_text, "{second_text} ".repeat(1 + Int(extra)), emphasis) == expected
 }
 
-test "the words that weren't placed are left out, in order" {
+test "the words that weren't placed are listed, in order" {
   words = ranked_from(first_text)
   placed = [Placed { word: "home", size: 1.0, turn: 0, column: 0, row: 0, footprint: [] }]
-  expect left_out(words, placed).map(ranked => ranked.word) == ["sea", "gull", "the"]
+  expect unplaced(words, placed).map(ranked => ranked.word) == ["sea", "gull", "the"]
 }

@@ -1,5 +1,6 @@
 // How large each word is written.
-import ./ink { Ink }
+import ./ink { Ink, air_beside }
+import ./room { cell_size }
 
 // A word that's ready to be packed. Only those that have a say decide how large the words are.
 // `share` is its weight over that of the heaviest of them, so it can be over 1 for any other.
@@ -20,9 +21,15 @@ pub fn size_for(share: F64, scale: F64) -> F64 {
   max(scale * (0.045 + 0.955 * share.pow(0.92)), smallest_size)
 }
 
+// Other words tuck in around the short letters, so a word takes only about this much of its height.
+const height_taken = 0.88
+
+// About how much room the word takes, with the air at its ends, and rounded out to whole cells.
 pub fn Piece.area(self, scale: F64) -> F64 {
   size = size_for(@share, scale)
-  (@ink.bounds.width() * size + 0.14 * size + 2.0) * (0.88 * @ink.bounds.height() * size + 2.0)
+  width = @ink.bounds.width() * size + 2.0 * air_beside * size
+  height = height_taken * @ink.bounds.height() * size
+  (width + cell_size) * (height + cell_size)
 }
 
 // The scale at which the heaviest words about fill a room of this area.

@@ -12,9 +12,9 @@ import ./word_card
 
 const chips_at_first = 80
 
-pub view LeftOut() {
+pub view UnplacedWords() {
   var is_expanded = false
-  live words = arranger.picture?.left_out else []
+  live words = arranger.picture?.unplaced else []
   live shown = if @is_expanded { @words.size } else { min(@words.size, chips_at_first) }
 
   if not @words.is_empty() {
