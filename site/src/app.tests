@@ -1,6 +1,7 @@
 import test_tabs { BrowserTab, css, wait }
 import ./page_steps {
-  anns_text, description, legend, open_ann_and_bo, open_page, open_with, paste_text, settle,
+  anns_text, caption, description, legend, lengths, open_ann_and_bo, open_page, open_with,
+  paste_text, rows_shown, settle,
 }
 
 with test_tabs
@@ -12,6 +13,32 @@ test "the page opens on a cat that's full of the sample letters" {
   expect tab.color_at(css("canvas"), 600.0, 300.0).a == 255
   expect legend(tab) == ["Nell", "Both", "Tomás"]
   expect description(tab).starts_with("The largest words: love, Biscuit, home")
+}
+
+test "the example in README.md runs as it's shown" {
+  set_time_limit(120s)
+  tab = open_page()
+  tab.click("Use your own")
+  tab.type("First writer's name", "Ann")
+  tab.type("Second writer's name", "Bo")
+  tab.paste("First writer's text", "Tea, tea and jam. Home!")
+  tab.paste("Second writer's text", "Home, sweet home. Jam, bread, bread, bread and the cat.")
+  settle()
+  expect lengths(tab) == ["5 words", "10 words"] and caption(tab) == "All 6 words fit."
+  expect rows_shown(tab) == [
+    "home 1 2 200.0 200.0 Both",
+    "tea 2 0 400.0 0.0 Ann",
+    "bread 0 3 0.0 300.0 Bo",
+    "jam 1 1 200.0 100.0 Both",
+    "cat 0 1 0.0 100.0 Bo",
+    "sweet 0 1 0.0 100.0 Bo",
+  ]
+  expect description(tab) == "The largest words: home, tea, bread, jam, cat"
+  for (end, largest) in [("What they share", "home"), ("Their favorites", "tea")] {
+    tab.click(end)
+    settle()
+    expect description(tab).starts_with("The largest words: {largest}, ")
+  }
 }
 
 test "the texts, the names and the slider survive a reload" {
