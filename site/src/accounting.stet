@@ -54,7 +54,6 @@ pub proof fn every_word_is_shown_once(
     prove (times_among(all_words, word) == 1) == is_in_play(word, vocabulary, skipped)
     prove times_among(words, word)
       == if kept is some(only) and not only.has(word) { 0 } else { times_among(all_words, word) }
-    prove (times_among(words, word) == 1) == is_kept(word, vocabulary, skipped, kept)
     prove times_asked(pieces, word) <= times_among(batch.words, word)
     sprites_count_as_packed(picture.sprites, placed, word)
     unplaced_unless_packed(words, placed, word)
