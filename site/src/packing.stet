@@ -68,6 +68,9 @@ pub fn pack(room: Room, pieces: [Piece]) -> List<Placed> {
     piece => piece.has_say,
     piece => not is_hopeless(Board(room), shuffled(spots), piece),
   )
+  prove if hopeful_among(pieces.filter(piece => piece.has_say), room, spots) returns alone {
+    identical(alone, hopeful.filter(piece => piece.has_say))
+  }
 
   // The last round skips what the leading one placed, so no word is packed twice.
   prove every word: Text {
